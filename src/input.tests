@@ -1,0 +1,33 @@
+test "a reading reads back" (reading: Reading) {
+  expect parse_bench_line("{reading.start} {reading.end} {reading.current}") == :reading(reading)
+}
+
+test "a bench's pulse, with any spacing" {
+  expect parse_bench_line(" pulse\t7  1000 ") == :pulse(Pulse { number: 7, at: 1000 })
+}
+
+test "a damaged reading says what's wrong" {
+  expect parse_bench_line(each("1 2", "1 2 3 4", "pulse 1")) fails :not_a_reading
+  expect parse_bench_line(each("-1 2 3", "1.5 2 3", "1 9007199254740993 3")) fails :bad_time
+  expect parse_bench_line(each("1 2 2147483648", "1 2 3mA")) fails :bad_current
+  expect parse_bench_line(each("2 2 3", "3 2 3")) fails :empty_reading
+  expect parse_bench_line("pulse 9223372036854775808 5") fails :bad_number
+}
+
+test "the largest reading has an exact charge" {
+  expect Reading { start: 0, end: 1 << 53, current: -2147483648 }.charge() == -(i128(1) << 84)
+}
+
+test "each kind of marker" {
+  expect parse_marker("3 50 pulse 7") == Marker { boot: 3, at: 50, mark: :pulse(7) }
+  activity = each(Activity.all)
+  expect parse_marker("3 50 begin {activity.name}").mark == :edge(:begin(activity))
+  expect parse_marker("3 50 end {activity.name}").mark == :edge(:end(activity))
+}
+
+test "a damaged marker says what's wrong" {
+  expect parse_marker(each("1 2 begin", "1 2 start turn", "1 2 end turn now")) fails :not_a_marker
+  expect parse_marker("1 2 begin backlight") fails :bad_activity
+  expect parse_marker("1 -2 begin turn") fails :bad_time
+  expect parse_marker(each("x 2 begin turn", "1 2 pulse -1")) fails :bad_number
+}
