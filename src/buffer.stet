@@ -1,0 +1,119 @@
+// The readings that are waiting for markers.
+import ./input { Reading }
+import ./units { Charge, Time }
+
+// The most blocks that a buffer holds. Coarsening needs a few to work with.
+pub type Capacity = Int where it >= 8
+
+// One reading, or several that were merged. `has_gap` means that some were missing between them.
+data Block { start: Time, end: Time, charge: Charge, has_gap: Bool = false } where start < end
+
+// What was removed from the buffer for a stretch of time.
+pub data Portion {
+  inside: Charge,    // drawn during the stretch
+  unplaced: Charge,  // drawn before it, or somewhere in a block that has a gap
+  is_whole: Bool,    // whether readings covered all of the stretch
+}
+
+pub type Buffer {
+  capacity: Capacity,
+  blocks: Deque<Block> = Deque(),
+  pub readonly charge: Charge = 0,
+  pub readonly merged: Int = 0,  // how many readings were merged into an earlier one
+}
+
+pub fn Buffer.new(capacity: Capacity) -> Buffer { Buffer { capacity } }
+
+pub fn Buffer.is_empty(self) -> Bool { @blocks.is_empty() }
+
+// Readings have to be added in order of time.
+pub fn Buffer.add(edit self, reading: Reading) {
+  if @blocks.size >= @capacity { @coarsen() }
+  @blocks.push_back(Block { start: reading.start, end: reading.end, charge: reading.charge() })
+  @charge += reading.charge()
+}
+
+// Frees at least a quarter of a full buffer. Merging by length, and not in pairs, keeps the oldest
+// blocks from doubling each time while the newest stay fine.
+fn Buffer.coarsen(edit self) {
+  old_size = @blocks.size
+  extent = @blocks[old_size - 1].end - @blocks[0].start
+
+  // Any two neighbors that stay apart span more than this, which leaves about half the capacity.
+  grain = (4 * extent).ceil_div(@capacity)
+  var coarse = merge(replace(edit @blocks, Deque()).into_list(), grain, crosses_gaps: false)
+
+  // A block with a gap loses its charge to unknown time, so that's the last resort.
+  if coarse.size > @capacity - @capacity / 4 { coarse = merge(coarse, grain, crosses_gaps: true) }
+  @merged += old_size - coarse.size
+  @blocks = Deque.of(coarse)
+}
+
+// Merges neighbors into blocks that are at most `grain` long.
+fn merge(blocks: [Block], grain: Int, crosses_gaps: Bool) -> List<Block> {
+  var coarse = List<Block>()
+  for block in blocks {
+    if coarse.last() is some(last)
+        and block.end - last.start <= grain
+        and (crosses_gaps or last.end == block.start) {
+      coarse[coarse.size - 1] = last.joined(block)
+    } else {
+      coarse.push(block)
+    }
+  }
+
+  coarse
+}
+
+fn Block.joined(self, next: Block) -> Block {
+  Block {
+    start: @start,
+    end: next.end,
+    charge: @charge + next.charge,
+    has_gap: @has_gap or next.has_gap or @end != next.start,
+  }
+}
+
+// Divides the charge in proportion to time. What rounding leaves over goes to the later part.
+fn Block.split(self, at: Time) -> (Block, Block) {
+  require @start < at < @end
+
+  early = @charge.mul_div(at - @start, @end - @start, :floor) else panic("a part fits if all does")
+  (Block { ..self, end: at, charge: early }, Block { ..self, start: at, charge: @charge - early })
+}
+
+// Removes the oldest block, or as much of it as is before `time`.
+fn Buffer.pop_before(edit self, time: Time) -> Block? {
+  if (try @blocks.first()).start >= time { return none }
+  var block = try @blocks.pop_front()
+  if block.end > time {
+    (early, late) = block.split(time)
+    @blocks.push_front(late)
+    block = early
+  }
+
+  @charge -= block.charge
+  block
+}
+
+// Removes all that was drawn before `time`, and returns its charge.
+pub fn Buffer.remove_before(edit self, time: Time) -> Charge {
+  var removed: Charge = 0
+  while @pop_before(time) is some(block) { removed += block.charge }
+  removed
+}
+
+// Removes all that was drawn before `to`, and tells apart what was drawn since `from`.
+pub fn Buffer.remove_stretch(edit self, from: Time, to: Time) -> Portion {
+  var inside: Charge = 0, unplaced = @remove_before(from), covered_to = from
+  while @pop_before(to) is some(block) {
+    if block.has_gap {
+      unplaced += block.charge
+    } else {
+      inside += block.charge
+      if block.start == covered_to { covered_to = block.end }
+    }
+  }
+
+  Portion { inside, unplaced, is_whole: covered_to == to }
+}

@@ -1,0 +1,64 @@
+// Adds a reading of 10 us at 3 uA for each start.
+fn filled(capacity: Capacity, starts: [Int]) -> Buffer {
+  var buffer = Buffer.new(capacity)
+  for start in starts { buffer.add(Reading { start, end: start + 10, current: 3 }) }
+  buffer
+}
+
+test "a stretch gets its share of the readings at its ends" {
+  var buffer = filled(8, [0, 10, 20])
+  expect buffer.remove_stretch(4, 25) == Portion { inside: 63, unplaced: 12, is_whole: true }
+  expect buffer.charge == 15
+}
+
+test "a stretch isn't whole if readings are missing at its start, middle or end" {
+  var buffer = filled(8, [10, 30])
+  (from, to) = each((9, 20), (10, 40), (30, 41), (22, 28))
+  expect not buffer.remove_stretch(from, to).is_whole
+}
+
+test "a split that doesn't come out even loses nothing" {
+  (early, late) = Block { start: 0, end: 3, charge: -10 }.split(1)
+  expect early.charge == -4 and late.charge == -6
+}
+
+test "the largest reading can be split" {
+  var buffer = Buffer.new(8)
+  buffer.add(Reading { start: 0, end: 1 << 53, current: 1 << 30 })
+  expect buffer.remove_before((1 << 53) - 1) == (i128(1) << 83) - (1 << 30)
+}
+
+test "coarsening keeps old and new readings equally fine" {
+  buffer = filled(100, List.filled_by(10_000, i => i * 10))
+  expect buffer.blocks.all(block => block.end - block.start <= 4 * 100_000 / 100)
+  expect buffer.merged == 10_000 - buffer.blocks.size
+}
+
+test "coarsening steps around a gap while it can" {
+  var buffer = filled(16, List.filled_by(100, i => if i < 51 { i * 10 } else { i * 10 + 1 }))
+  expect buffer.remove_stretch(0, 510) == Portion { inside: 1530, unplaced: 0, is_whole: true }
+  expect buffer.remove_stretch(511, 1001) == Portion { inside: 1470, unplaced: 0, is_whole: true }
+}
+
+test "when there are too many gaps to step around, the merged charge is unplaced" {
+  var buffer = filled(8, List.filled_by(9, i => i * 11))
+  expect buffer.remove_stretch(0, 10) == Portion { inside: 0, unplaced: 27, is_whole: false }
+}
+
+data Step { gap: u8?, length: u8, current: i8 }
+
+test "a buffer stays within its capacity, and keeps the total" (steps: List<Step>) {
+  capacity = each(8, 9, 11, 30)
+  var buffer = Buffer.new(capacity), now = 0, total = 0
+  for _ in 0..10 {
+    for step in steps {
+      start = now + Int(step.gap else 0)
+      now = start + Int(step.length) + 1
+      total += (now - start) * Int(step.current)
+      buffer.add(Reading { start, end: now, current: step.current })
+      expect buffer.blocks.size <= capacity
+    }
+  }
+
+  expect buffer.remove_before(now) == total and buffer.is_empty()
+}
