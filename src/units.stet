@@ -1,5 +1,7 @@
-// Microseconds on the bench's clock or the device's. The range is 285 years, so it holds Unix time.
-pub type Time = Int where 0 <= it <= 1 << 53
+pub const end_of_time = 1 << 53  // This is 285 years, so Unix time fits.
+
+// Microseconds on the bench's clock or the device's.
+pub type Time = Int where 0 <= it <= end_of_time
 
 // Microamps. A current is negative while the battery charges, or when noise dips below zero.
 pub type Current = i32
