@@ -24,6 +24,7 @@ pub table Damage | message: LogLine {
   bad_number     | "the number of a pulse or a boot must be a whole number from 0 to 2^63 - 1"
   bad_activity   | "an activity must be turn, refresh or radio"
   empty_reading  | "a reading must end after it starts"
+  overlap        | "a reading must not start before the previous one ends"
 }
 
 pub fn Reading.charge(self) -> Charge { i128(@current) * (@end - @start) }

@@ -1,0 +1,127 @@
+// Joins the bench's lines with the device's, and says what to report. It uses no ports.
+import ./buffer { Capacity }
+import ./input { BenchLine, Damage, Marker, Pulse, Reading }
+import ./ledger { Ledger }
+import ./pulses { Matcher }
+import ./reports { CostlyPercent, Health, Report, Status }
+import ./timeline { DriftPercent, Timeline }
+import ./units { Time }
+
+pub type Interval = Duration where it > 0s, "must be more than zero"
+
+pub data Settings {
+  wait: Interval,
+  report_interval: Interval,
+  capacity: Capacity,
+  costly: CostlyPercent,
+  max_drift: DriftPercent,
+}
+
+pub type Join {
+  settings: Settings,
+  matcher: Matcher,
+  timeline: Timeline,
+  pub readonly ledger: Ledger,
+  pub readonly reached: Time? = none,  // the end of the newest reading
+  missing_us: Int = 0,
+
+  // A bench may write a pulse before the reading that it falls in. Pairing it at once would make
+  // that reading look missing.
+  early_pulse: Pulse? = none,
+  reports: List<Report> = [],
+}
+
+pub fn Join.new(settings: Settings) -> Join {
+  Join {
+    settings,
+    matcher: Matcher(settings.wait),
+    timeline: Timeline(settings.wait, settings.max_drift),
+    ledger: Ledger(settings.capacity),
+  }
+}
+
+pub fn Join.add_bench_line(edit self, line: BenchLine) {
+  match line {
+    :reading(reading) => @add_reading(reading)
+    :pulse(pulse) => {
+      @release_pulse()
+      @early_pulse = pulse
+      if pulse.at <= (@reached else 0) { @release_pulse() }
+    }
+  }
+}
+
+fn Join.add_reading(edit self, reading: Reading) {
+  previous_end = @reached else reading.start
+  if reading.start < previous_end { fail Damage.overlap }
+  @missing_us += reading.start - previous_end
+  @reached = reading.end
+  @ledger.add_reading(reading)
+  if @early_pulse is some(pulse) and pulse.at <= reading.end { @release_pulse() }
+  if Time.of(reading.end - @settings.wait.micros()) is some(cutoff) { @give_up_before(cutoff) }
+
+  interval = @settings.report_interval.micros()
+  if reading.end / interval > previous_end / interval { @report_status() }
+}
+
+fn Join.release_pulse(edit self) {
+  @matcher.add_bench_pulse(@early_pulse.take() else return)
+  @advance()
+}
+
+pub fn Join.end_bench(edit self) {
+  @release_pulse()
+  @matcher.end_bench()
+  @advance()
+}
+
+pub fn Join.wants_markers(self) -> Bool { @matcher.wants_markers() }
+
+// None stands for a line that couldn't be read.
+pub fn Join.add_marker(edit self, marker: Marker?) {
+  @matcher.add_marker(marker)
+  @advance()
+}
+
+fn Join.advance(edit self) {
+  while @matcher.next() is some(entry) { @timeline.add(entry) }
+  @apply_events()
+}
+
+fn Join.apply_events(edit self) {
+  for event in @timeline.take_events() {
+    earlier = @ledger.tracker(:turn).average
+    if @ledger.apply(event) is some(run)
+        and event is :edge(:end(:turn))
+        and reports.as_costly(run, earlier, @settings.costly) is some(turn) {
+      @reports.push(:costly(turn))
+    }
+  }
+}
+
+pub fn Join.give_up_before(edit self, time: Time) { @ledger.give_up_before(time) }
+
+pub fn Join.report_status(edit self) { @reports.push(:running(@status())) }
+
+// Returns the reports that have come up since the last call.
+pub fn Join.take_reports(edit self) -> List<Report> { replace(edit @reports, []) }
+
+// Closes the books. Whatever is still waiting for markers becomes unknown.
+pub fn Join.finish(edit self) -> Status {
+  @timeline.finish()
+  @apply_events()
+  @ledger.finish()
+  @status()
+}
+
+fn Join.status(self) -> Status {
+  health = Health {
+    missing_us: @missing_us,
+    merged_readings: @ledger.buffer.merged,
+    restarts: @timeline.restarts,
+    unmatched_pulses: @matcher.unmatched,
+    rejected_windows: @timeline.rejected_windows,
+  }
+
+  reports.status_of(@ledger, @reached else 0, health)
+}

@@ -1,0 +1,72 @@
+import ./input
+import ./shares { Shares }
+
+const usual = Settings {
+  wait: 300us,
+  report_interval: 1s,
+  capacity: 1000,
+  costly: 150,
+  max_drift: 2,
+}
+
+// Four fields make a marker, and three make a line of the bench's.
+fn Join.add_lines(edit self, lines: [Str]) {
+  for line in lines {
+    if line.words().count() == 4 {
+      @add_marker(input.parse_marker(line))
+    } else {
+      @add_bench_line(input.parse_bench_line(line))
+    }
+  }
+}
+
+const one_turn: [Str] = ["1 500 pulse 1", "1 510 begin turn", "1 590 end turn", "1 600 pulse 2"]
+
+test "a pulse may be written before the reading that it falls in" {
+  var join = Join(usual)
+  join.add_lines(one_turn)
+  join.add_lines(["pulse 1 0", "0 50 1", "pulse 2 100", "50 120 1"])
+  expect join.finish().shares == Shares { turn: 80, idle: 20, unknown: 20 }
+  expect join.ledger.tracker(:turn).average.count == 1
+}
+
+test "markers count up to the last microsecond of the wait" {
+  (now, unknown, count) = each((300, 0, 1), (310, 10, 1), (311, 11, 0))
+  var join = Join(usual)
+  join.add_lines(["pulse 1 0", "0 100 1", "pulse 2 100", "100 {now} 1"])
+  join.add_lines(one_turn)
+  expect join.ledger.shares.unknown == unknown
+  expect join.ledger.tracker(:turn).average.count == count
+}
+
+test "a reading that overlaps is refused, and a gap is counted" {
+  var join = Join(usual)
+  join.add_lines(["10 20 1", "25 30 1"])
+  expect join.add_lines(["29 40 1"]) fails Damage.overlap
+  status = join.finish()
+  expect status.measured == 15 and status.health.missing_us == 5
+}
+
+test "a status comes once for each interval that the readings reach" {
+  var join = Join(Settings { ..usual, report_interval: 100us })
+  join.add_lines(["150 199 1", "199 200 1", "200 299 1", "299 950 1"])
+  times = join.take_reports().map(report => if report is :running(status) { status.at } else { 0 })
+  expect times == [200, 950]
+}
+
+test "a costly page turn is reported, and a costly refresh isn't" {
+  activity = each("turn", "refresh")
+  var join = Join(usual)
+  join.add_lines(["pulse 0 0", "1 0 pulse 0"])
+  for i in 0..13 {
+    at = i * 100
+    current = if i == 5 or i == 11 { 30 } else { 10 }  // The first of them is too early to judge.
+    join.add_lines(["{at} {at + 100} {current}", "pulse {i + 1} {at + 100}"])
+    join.add_lines(["1 {at + 20} begin {activity}", "1 {at + 30} end {activity}"])
+    join.add_lines(["1 {at + 100} pulse {i + 1}"])
+  }
+
+  costly = "costly at_us=1120 duration_us=10 charge_pc=300 mean_pc=118 turn_pc=300 refresh_pc=0 radio_pc=0\n"
+  expect join.take_reports().map(report => report.lines()).join("")
+    == if activity == "turn" { costly } else { "" }
+}

@@ -1,0 +1,83 @@
+// What the worker prints: lines of one word, followed by name=value pairs.
+import ./ledger { Ledger }
+import ./shares { Shares }
+import ./tracker { Average, Run, Tracker }
+import ./units { Charge, Time }
+
+const warm_up_turns = 10  // An average of fewer says little about what's usual.
+
+pub type CostlyPercent = i32 where it >= 100
+
+pub data CostlyTurn { run: Run, mean: Charge }
+
+// Counts of what went wrong, which explain unknown charge and runs that were left out.
+pub data Health {
+  missing_us: Int,
+  merged_readings: Int,
+  restarts: Int,
+  unmatched_pulses: Int,
+  rejected_windows: Int,
+}
+
+pub data Status {
+  at: Time,
+  measured: Charge,
+  shares: Shares,
+  waiting: Charge,
+  trackers: [Tracker; 3],
+  health: Health,
+}
+
+pub type Report = costly(CostlyTurn) | running(Status) | final(Status)
+
+pub fn status_of(books: Ledger, at: Time, health: Health) -> Status {
+  Status {
+    at,
+    measured: books.measured,
+    shares: books.shares,
+    waiting: books.buffer.charge,
+    trackers: books.trackers,
+    health,
+  }
+}
+
+// Compares a page turn with the ones before it, so that it can't hide by raising the average.
+pub fn as_costly(run: Run, earlier: Average, threshold: CostlyPercent) -> CostlyTurn? {
+  mean = try earlier.mean()
+  if earlier.count < warm_up_turns or mean <= 0 { return none }
+  if run.drawn.total() * 100 > mean * threshold { CostlyTurn { run, mean } } else { none }
+}
+
+pub fn Report.lines(self) -> Text {
+  match self {
+    :costly(turn) => costly_line(turn)
+    :running(status) => status_lines("totals", status)
+    :final(status) => status_lines("final", status)
+  }
+}
+
+fn costly_line(turn: CostlyTurn) -> Text {
+  Run { duration, until, drawn } = turn.run
+  "costly at_us={until - duration} duration_us={duration} charge_pc={drawn.total()}"
+    + " mean_pc={turn.mean} turn_pc={drawn.turn} refresh_pc={drawn.refresh} radio_pc={drawn.radio}\n"
+}
+
+fn status_lines(title: Str, status: Status) -> Text {
+  Status { at, measured, waiting, trackers, health, .. } = status
+  Shares { turn, refresh, radio, idle, unknown } = status.shares
+  var text = ""
+  for each_tracker in trackers { text.add(average_line(at, each_tracker)) }
+  text.add("health at_us={at} missing_us={health.missing_us}")
+  text.add(" merged_readings={health.merged_readings} restarts={health.restarts}")
+  text.add(" unmatched_pulses={health.unmatched_pulses}")
+  text.add(" rejected_windows={health.rejected_windows}\n")
+  text.add("{title} at_us={at} measured_pc={measured} turn_pc={turn} refresh_pc={refresh}")
+  text.add(" radio_pc={radio} idle_pc={idle} unknown_pc={unknown} waiting_pc={waiting}\n")
+  text
+}
+
+fn average_line(at: Time, runs: Tracker) -> Text {
+  mean = if runs.average.mean() is some(charge) { " mean_pc={charge}" } else { "" }
+  "average at_us={at} activity={runs.activity.name} count={runs.average.count}"
+    + " left_out={runs.left_out}{mean}\n"
+}

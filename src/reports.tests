@@ -1,0 +1,14 @@
+fn is_costly(charge: Charge, earlier: Average) -> Bool {
+  as_costly(Run { drawn: Shares { refresh: charge } }, earlier, 150) is not none
+}
+
+expect is_costly(151, Average { count: 10, total: 1000 })
+expect not is_costly(150, Average { count: 10, total: 1000 })
+expect not is_costly(999, Average { count: 9, total: 900 })
+expect not is_costly(999, Average { count: 10, total: -1000 })  // The battery is charging.
+
+test "a costly turn's line says when it began, and where its charge went" {
+  run = Run { duration: 30, until: 100, drawn: Shares { turn: 1, refresh: 20, radio: 300 } }
+  expect Report.costly(CostlyTurn { run, mean: 25 }).lines()
+    == "costly at_us=70 duration_us=30 charge_pc=321 mean_pc=25 turn_pc=1 refresh_pc=20 radio_pc=300\n"
+}
