@@ -25,6 +25,8 @@ pub table Damage | message: LogLine {
   bad_activity   | "an activity must be turn, refresh or radio"
   empty_reading  | "a reading must end after it starts"
   overlap        | "a reading must not start before the previous one ends"
+  too_long       | "the line is over 4096 bytes long"
+  cut_off        | "the last line has no line ending, so it may have been cut off"
 }
 
 pub fn Reading.charge(self) -> Charge { i128(@current) * (@end - @start) }

@@ -1,0 +1,52 @@
+// Decides which input's line goes into the join next. Markers go first whenever they're wanted, so
+// a recording gives the same answer however its bytes arrive.
+import ./feed { Feed, Warning }
+import ./input
+import ./join { Join, Settings }
+
+// Why the session can't go on yet.
+pub type Need = markers | any_input | nothing
+
+pub unique type Session {
+  pub join: Join,
+  pub readings: Feed = Feed("readings"),
+  pub markers: Feed = Feed("markers"),
+  pub readonly has_bench_ended: Bool = false,
+}
+
+pub fn Session.new(settings: Settings) -> Session { Session { join: Join(settings) } }
+
+pub fn Session.wants_markers(self) -> Bool { @markers.is_open and @join.wants_markers() }
+
+// Uses the lines that have arrived. Unless the device is quiet, it stops when it lacks a marker.
+pub fn Session.advance(edit self, is_device_quiet: Bool) -> Need {
+  loop {
+    @use_markers()
+    if @wants_markers() and not is_device_quiet { return :markers }
+    if @has_bench_ended {
+      return if @wants_markers() { :any_input } else { :nothing }
+    }
+
+    match @readings.next(input.parse_bench_line) {
+      some(:parsed(line)) => @join.add_bench_line(line) catch damage { @readings.reject(damage) }
+      some(:damaged) => {}  // It leaves a gap, like any other missing reading.
+      none if @readings.is_open => return :any_input
+      none => {
+        @join.end_bench()
+        @has_bench_ended = true
+      }
+    }
+  }
+}
+
+fn Session.use_markers(edit self) {
+  while @join.wants_markers() and @markers.next(input.parse_marker) is some(line) {
+    @join.add_marker(if line is :parsed(marker) { marker } else { none })
+  }
+}
+
+pub fn Session.damaged_lines(self) -> Int { @readings.damaged_lines + @markers.damaged_lines }
+
+pub fn Session.take_warnings(edit self) -> List<Warning> {
+  @readings.take_warnings() + @markers.take_warnings()
+}
