@@ -1,26 +1,51 @@
-// page-energy READINGS
+// page-energy READINGS MARKERS [OPTIONS]
 import cli
 import io
-import ./input
-import ./units { Charge }
+import ./buffer { Capacity }
+import ./join { Interval, Settings }
+import ./reports { CostlyPercent }
+import ./timeline { DriftPercent }
+import ./worker { Job }
 
-// Totals the charge in a bench's readings.
-data Options { readings: cli.FileOrDash }
+// Charges an e-reader's battery use to the activities that were running.
+data Options {
+  readings: cli.FileOrDash,     // the bench's readings and pulses: a file, a pipe or -
+  markers: cli.FileOrDash,      // the device's markers and pulses
+  wait: Interval = 10s,         // how long a reading waits for markers
+  report_every: Interval = 1m,  // the bench time between running totals
+  buffer: Capacity = 200_000,   // how many readings may wait before they're coarsened
+  costly: CostlyPercent = 150,  // report a page turn that costs over this much of the average
+  max_drift: DriftPercent = 2,  // how far the clocks may disagree between two pulses
+} where readings.text() != "-" or markers.text() != "-", "only one input can be -"
 
-Options is cli.Cli { readings as "READINGS" }
+Options is cli.Cli {
+  readings as "READINGS"
+  markers as "MARKERS"
+  wait as "--wait DURATION"
+  report_every as "--report-every DURATION"
+  costly as "--costly PERCENT"
+  max_drift as "--max-drift PERCENT"
+}
+
+fn run(options: Options) -> u8 {
+  settings = Settings {
+    wait: options.wait,
+    report_interval: options.report_every,
+    capacity: options.buffer,
+    costly: options.costly,
+    max_drift: options.max_drift,
+  }
+
+  job = Job { readings: options.readings.path(), markers: options.markers.path(), settings }
+  match worker.run(job) {
+    :done(0) => 0
+    :done(count) => io.report(1, "page-energy: damaged lines skipped: {count}")
+    :read_failed(e) => io.report(2, "page-energy: {e}")
+    :write_failed(e) => io.report(3, "page-energy: output was lost: {e}")
+  }
+}
 
 fn main() -> u8 {
   options = cli.read<Options>("page-energy") catch e { return cli.report(e) }
-  var measured: Charge = 0
-  io.reader_or_stdin(options.readings.path()).each_line(line => {
-    if input.parse_bench_line(line) is :reading(reading) { measured += reading.charge() }
-  }) catch e {
-    return match e {
-      input.Damage(damage) => io.report(1, "page-energy: {damage.message}")
-      io.Error(reason) => io.report(2, "page-energy: {reason}")
-    }
-  }
-
-  Console.print("final measured_pc={measured}")
-  0
+  run(options)
 }
