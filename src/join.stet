@@ -58,7 +58,9 @@ fn Join.add_reading(edit self, reading: Reading) {
   @reached = reading.end
   @ledger.add_reading(reading)
   if @early_pulse is some(pulse) and pulse.at <= reading.end { @release_pulse() }
-  if Time.of(reading.end - @settings.wait.micros()) is some(cutoff) { @give_up_before(cutoff) }
+  if Time.of(reading.end - @settings.wait.micros()) is some(cutoff) {
+    @ledger.give_up_before(cutoff)
+  }
 
   interval = @settings.report_interval.micros()
   if reading.end / interval > previous_end / interval { @report_status() }
@@ -99,9 +101,15 @@ fn Join.apply_events(edit self) {
   }
 }
 
-pub fn Join.give_up_before(edit self, time: Time) { @ledger.give_up_before(time) }
+// Gives up on readings because of the worker's own clock. If that leaves none, the bench has gone
+// silent and won't prompt another status, so this reports one.
+pub fn Join.time_out_before(edit self, time: Time) {
+  if @ledger.buffer.is_empty() { return }
+  @ledger.give_up_before(time)
+  if @ledger.buffer.is_empty() { @report_status() }
+}
 
-pub fn Join.report_status(edit self) { @reports.push(:running(@status())) }
+fn Join.report_status(edit self) { @reports.push(:running(@status())) }
 
 // Returns the reports that have come up since the last call.
 pub fn Join.take_reports(edit self) -> List<Report> { replace(edit @reports, []) }

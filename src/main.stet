@@ -16,6 +16,7 @@ data Options {
   buffer: Capacity = 200_000,   // how many readings may wait before they're coarsened
   costly: CostlyPercent = 150,  // report a page turn that costs over this much of the average
   max_drift: DriftPercent = 2,  // how far the clocks may disagree between two pulses
+  replay: Bool,                 // the inputs are pipes from a recording, and not a live bench
 } where readings.text() != "-" or markers.text() != "-", "only one input can be -"
 
 Options is cli.Cli {
@@ -27,6 +28,11 @@ Options is cli.Cli {
   max_drift as "--max-drift PERCENT"
 }
 
+fn is_recording(source: Path?) -> Bool {
+  path = source else return false
+  io.stat(path) is some(found) and found.kind is :file
+}
+
 fn run(options: Options) -> u8 {
   settings = Settings {
     wait: options.wait,
@@ -36,7 +42,13 @@ fn run(options: Options) -> u8 {
     max_drift: options.max_drift,
   }
 
-  job = Job { readings: options.readings.path(), markers: options.markers.path(), settings }
+  readings = options.readings.path()
+  markers = options.markers.path()
+  is_replay = (options.replay or is_recording(readings) or is_recording(markers)) catch e {
+    return io.report(2, "page-energy: {e}")
+  }
+
+  job = Job { readings, markers, settings, is_replay }
   match worker.run(job) {
     :done(0) => 0
     :done(count) => io.report(1, "page-energy: damaged lines skipped: {count}")

@@ -18,6 +18,8 @@ fn with_example(scene: fn()) {
     ("readings", example_readings),
     ("markers", example_markers),
     ("empty", ""),
+    ("/dev/bench", example_readings),  // A device isn't a recording, so it makes a run live.
+    ("/dev/reader", example_markers),
   ]
   scenarios.run(main, autostart: false, files: files, scene)
 }
@@ -74,5 +76,55 @@ test "lost output ends the worker with 3, even though its input is still open" w
     process.close_output()
     process.type_text(example_readings)
     expect process.wait_for_exit(1s) == 3
+  })
+}
+
+test "a replay waits for slow markers, but only so long" with scenarios {
+  (delay, unknown) = each((9s, "100000000"), (11s, "61500000000"))
+  with_example(() => {
+    process = start_command("readings -")
+    if process.wait_for_exit(delay) is none {
+      process.type_text(example_markers)
+      process.close_input()
+    }
+
+    expect process.wait_for_exit(1s) == 0 and process.stdout().contains(" unknown_pc={unknown} ")
+  })
+}
+
+test "a live run takes markers that are late, but within the wait" with scenarios {
+  with_example(() => {
+    process = start_command("/dev/bench -")
+    expect process.wait_for_exit(9s) is none
+    process.type_text(example_markers)
+    expect process.wait_for_exit(100ms) == 0 and process.stdout() == example_output
+  })
+}
+
+test "a live run gives up on a device that only chatters" with scenarios {
+  with_example(() => {
+    process = start_command("/dev/bench - --wait 5s")
+    for second in 0..4 {
+      process.type_text("1 {second} pulse 0\n")
+      expect process.wait_for_exit(1s) is none
+    }
+
+    expect process.wait_for_exit(1500ms) == 0
+    expect process.stdout().ends_with(" idle_pc=0 unknown_pc=61500000000 waiting_pc=0\n")
+  })
+}
+
+test "when a live bench goes silent, its last readings stop waiting, and the run goes on"
+    with scenarios {
+  with_example(() => {
+    process = start_command("- /dev/reader")
+    process.type_text(example_readings)
+    expect process.wait_for_exit(9s) is none and process.stdout() == ""
+    expect process.wait_for_exit(2s) is none
+    expect process.stdout() == example_output.replace("final", "totals")
+    process.type_text("1100000 1100001 7\n")
+    process.close_input()
+    expect process.wait_for_exit(1s) == 0
+    expect process.stdout().ends_with(" unknown_pc=100000007 waiting_pc=0\n")
   })
 }

@@ -2,7 +2,8 @@
 import io
 import queue { Queue }
 import tasks
-import ./feed { Delivery }
+import ./deadlines { Deadlines }
+import ./feed { Delivery, Feed }
 import ./join { Settings }
 import ./reports { Report }
 import ./session { Session }
@@ -28,6 +29,7 @@ pub data Job {
   readings: Path?,  // none is standard input
   markers: Path?,
   settings: Settings,
+  is_replay: Bool,  // whether the readings can be paused to let the markers catch up
 }
 
 pub type Outcome = done(damaged_lines: Int) | read_failed(io.Error) | write_failed(io.Error)
@@ -80,28 +82,85 @@ fn print_reports() {
 // Returns the number of damaged lines.
 fn join_inputs(job: Job) -> Int {
   var state = Session(job.settings)
-  while not tasks.is_canceled() {
-    need = state.advance(is_device_quiet: false)
-    publish(edit state)
-    match need {
-      :markers => if delivery(queue.pop(markers)) is some(got) { state.markers.receive(got) }
-      :any_input => if delivery(queue.pop(readings)) is some(got) { state.readings.receive(got) }
-      :nothing => break
-    }
+  if job.is_replay {
+    replay(edit state, job.settings.wait)
+  } else {
+    follow(edit state, job.settings.wait)
   }
 
+  publish(edit state)
   last = Report.final(state.join.finish())
   _ = queue.put(output, last.lines())  // This only fails if printing has, which is reported.
   queue.close(output)
   state.damaged_lines()
 }
 
-fn delivery(take next: tasks.Next<Delivery>) -> Delivery? {
-  match take next {
-    :ok(got) => got
-    :done => :stopped
-    :not_yet => none
+// Pauses the readings whenever a marker is wanted, unless the device has let a whole wait go by.
+fn replay(edit state: Session, wait: Duration) {
+  var is_device_quiet = false
+  while not tasks.is_canceled() {
+    need = state.advance(is_device_quiet)
+    publish(edit state)
+    match need {
+      :markers => {
+        _ = tasks.limit_waits(wait, () => queue.wait_for_item(markers))
+        is_device_quiet = not receive(edit state.markers, markers)
+      }
+      :any_input => {
+        if state.has_bench_ended { return }
+        wait_for_input(state, forever)
+        _ = receive(edit state.readings, readings)
+        if state.wants_markers() { is_device_quiet = not receive(edit state.markers, markers) }
+      }
+      :nothing => return
+    }
   }
+}
+
+// Keeps up with a live bench, and takes the markers as they come.
+fn follow(edit state: Session, wait: Duration) {
+  var is_device_quiet = false, waits = Deadlines(wait)
+  while not tasks.is_canceled() {
+    need = state.advance(is_device_quiet)
+    if state.join.reached is some(reached) { waits.note(reached, Clock.monotonic()) }
+    publish(edit state)
+    if need is :nothing { return }
+    is_device_quiet = not (state.wants_markers() and receive(edit state.markers, markers))
+    if need is :markers or not is_device_quiet or receive(edit state.readings, readings) {
+      continue
+    }
+
+    // Deadlines come last, so that markers aren't called late when it's the worker that's behind.
+    if waits.take_expired(Clock.monotonic()) is some(time) { state.join.time_out_before(time) }
+    if state.has_bench_ended and state.join.ledger.buffer.is_empty() { return }
+    publish(edit state)
+    wait_for_input(state, waits.time_left(Clock.monotonic()))
+  }
+}
+
+// Returns false if nothing has arrived.
+fn receive(
+  edit into: Feed,
+  from: fn(take queue.Request<Delivery>) -> queue.Response<Delivery>,
+) -> Bool {
+  if not into.is_open { return false }
+  match queue.try_pop(from) {
+    :ok(delivery) => into.receive(delivery)
+    :done => into.receive(:stopped)
+    :not_yet => return false
+  }
+
+  true
+}
+
+fn wait_for_input(state: Session, limit: Duration) {
+  wants_readings = state.readings.is_open
+  wants_markers = state.wants_markers()
+  _ = tasks.race(
+    () => tasks.sleep(limit),
+    () => if wants_readings { _ = queue.wait_for_item(readings) } else { _ = tasks.sleep(forever) },
+    () => if wants_markers { _ = queue.wait_for_item(markers) } else { _ = tasks.sleep(forever) },
+  )
 }
 
 fn publish(edit state: Session) {
