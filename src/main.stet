@@ -1,11 +1,14 @@
 // page-energy READINGS MARKERS [OPTIONS]
 import cli
 import io
+import sockets
 import ./buffer { Capacity }
 import ./join { Interval, Settings }
 import ./reports { CostlyPercent }
 import ./timeline { DriftPercent }
 import ./worker { Job }
+
+const stop_grace = 5s  // how long the final totals may take to print after a signal
 
 // Charges an e-reader's battery use to the activities that were running.
 data Options {
@@ -59,5 +62,9 @@ fn run(options: Options) -> u8 {
 
 fn main() -> u8 {
   options = cli.read<Options>("page-energy") catch e { return cli.report(e) }
-  run(options)
+  (exit_code, received) = sockets.until_signal([:int, :term, :hup], stop_grace, () => run(options))
+
+  // Shells expect a program to end by the signal that it received.
+  if received is some(signal) { Signals.exit_with_signal(signal) }
+  exit_code
 }

@@ -1,4 +1,5 @@
 // These tests run the real main on a simulated machine.
+import unix
 import server/scenarios { CommandResult, run_command, start_command }
 
 const example_readings: Str = embed "../example/readings.txt"
@@ -126,5 +127,18 @@ test "when a live bench goes silent, its last readings stop waiting, and the run
     process.close_input()
     expect process.wait_for_exit(1s) == 0
     expect process.stdout().ends_with(" unknown_pc=100000007 waiting_pc=0\n")
+  })
+}
+
+test "a signal closes the books, without the line that was being written" with scenarios {
+  (signal, exit_code) = each((unix.SignalKind.int, 130), (unix.SignalKind.term, 143))
+  arguments = each("- /dev/reader", "- markers")
+  with_example(() => {
+    process = start_command(arguments)
+    process.type_text(example_readings + "1100000 1200000 10")
+    expect process.wait_for_exit(1s) is none
+    process.signal(signal)
+    expect process.wait_for_exit(1s) == exit_code
+    expect process.stdout() == example_output and process.stderr() == ""
   })
 }

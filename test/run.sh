@@ -1,5 +1,68 @@
 #!/bin/sh
-# Tests the built program, $PROGRAM. It runs in an empty folder.
+# Tests the built program, $PROGRAM, with real pipes and signals. It runs in an empty folder.
 set -eu
 
-echo '0 10 5' | "$PROGRAM" - /dev/null | grep -q 'measured_pc=50'
+# wait_for TEST...: waits up to twenty seconds for the test to pass.
+wait_for() {
+  for _ in $(seq 200); do
+    if "$@"; then return; fi
+    sleep 0.1
+  done
+  echo "still not true: $*"
+  cat out
+  exit 1
+}
+
+# expect_exit CODE COMMAND...
+expect_exit() {
+  expected=$1
+  shift
+  code=0
+  "$@" || code=$?
+  [ "$code" = "$expected" ] || { echo "$*: expected exit code $expected, but got $code"; exit 1; }
+}
+
+mkfifo readings markers
+trap 'kill $worker 2> /dev/null || true' EXIT
+
+# Late markers are joined while both pipes stay open, and SIGTERM prints the final totals.
+"$PROGRAM" readings markers --wait 1m --report-every 1ms > out &
+worker=$!
+exec 3> readings 4> markers
+printf 'pulse 1 0\n0 1000 5\npulse 2 1000\n' >&3
+wait_for grep -q '^totals .* waiting_pc=5000$' out
+printf '1 70 pulse 1\n1 170 begin turn\n1 370 end turn\n1 1070 pulse 2\n' >&4
+now=1000
+add_reading_and_look() {
+  echo "$now $((now + 1000)) 0" >&3
+  now=$((now + 1000))
+  grep -q 'activity=turn count=1 left_out=0 mean_pc=1000$' out
+}
+wait_for add_reading_and_look
+kill -TERM $worker
+expect_exit 143 wait $worker
+grep -q '^final .* measured_pc=5000 turn_pc=1000 .* idle_pc=4000 unknown_pc=0 waiting_pc=0$' out
+exec 3>&- 4>&-
+
+# A device that never even opens its pipe holds up neither the bench nor the end of the run.
+"$PROGRAM" readings markers --wait 1s --buffer 100 > out &
+worker=$!
+awk 'BEGIN { for (t = 0; t < 500000; t++) { if (t % 1000 == 0) print "pulse", t, t; print t, t + 1, 3 } }' > readings
+expect_exit 0 wait $worker
+grep -q '^final .* measured_pc=1500000 .* unknown_pc=1500000 waiting_pc=0$' out
+grep -q '^health .* merged_readings=[1-9]' out
+
+# A signal is noticed even when the bench never pauses.
+awk 'BEGIN { for (t = 0; t < 1e9; t++) print t, t + 1, 3 }' > readings &
+"$PROGRAM" readings markers --report-every 100ms > out &
+worker=$!
+wait_for grep -q '^totals at_us=100000 ' out
+kill -TERM $worker
+expect_exit 143 wait $worker
+grep -q '^final ' out
+
+# An input that can't be read ends the run, and so does output that can't be written.
+expect_exit 2 "$PROGRAM" readings . > out 2> err
+grep -q 'folder' err
+expect_exit 3 "$PROGRAM" /dev/null /dev/null > /dev/full 2> err
+grep -q 'output was lost' err
