@@ -1,0 +1,205 @@
+// Compares the worker with a model that knows what the device was really doing at each moment.
+import ./input { Activity }
+import ./join { Settings }
+import ./reports { Status }
+import ./session { Session }
+
+const tick_us = 10
+const ticks_per_pulse = 4
+
+type Fault = missing_reading | restart
+
+// Each tick has one reading. A restart and then the toggles happen as it starts.
+data Tick { current: i8, toggles: List<Activity>, fault: Fault?, fault_dice: u8 }
+
+fn Tick.has(self, fault: Fault) -> Bool { @fault == fault and @fault_dice % 3 == 1 }
+
+// The lines that each side writes at a tick.
+data Lines { bench: Text = "", device: Text = "" }
+
+// The device's clock runs 10% fast, and starts again at each boot.
+fn write_lines(ticks: [Tick]) -> List<Lines> {
+  var all = List<Lines>(), running = Set<Activity>(), boot = 1, device_time = 777
+  for i in 0..=ticks.size {
+    var lines = Lines {}
+    if i % ticks_per_pulse == 0 {
+      lines.bench.add("pulse {i} {i * tick_us}\n")
+      lines.device.add("{boot} {device_time} pulse {i}\n")
+    }
+
+    if ticks.get(i) is some(tick) {
+      if not tick.has(:missing_reading) {
+        lines.bench.add("{i * tick_us} {(i + 1) * tick_us} {tick.current}\n")
+      }
+
+      if tick.has(:restart) {
+        boot += 1
+        device_time = 0
+        running.clear()
+      }
+
+      for activity in tick.toggles {
+        verb = if running.swap_remove(activity) { "end" } else { "begin" }
+        if verb == "begin" { running.add(activity) }
+        lines.device.add("{boot} {device_time} {verb} {activity.name}\n")
+      }
+    }
+
+    device_time += 11
+    all.push(lines)
+  }
+
+  all
+}
+
+fn run_worker(ticks: [Tick], delay_ticks: Int, capacity: Int) -> Status {
+  var state =
+    Session(Settings { wait: 300us, report_interval: 1s, capacity, costly: 150, max_drift: 10 })
+  all = write_lines(ticks)
+  for i in 0..all.size + delay_ticks {
+    if all.get(i) is some(lines) { state.readings.receive(:bytes(lines.bench.bytes)) }
+    if i == all.size - 1 { state.readings.receive(:end) }
+    if all.get(i - delay_ticks) is some(lines) { state.markers.receive(:bytes(lines.device.bytes)) }
+    _ = state.advance(is_device_quiet: true)
+  }
+
+  state.join.finish()
+}
+
+// The charges by payer's name, and the costs of the runs that belong in each average.
+data Truth { charges: Map<Text, Int> = Map(), costs: Map<Activity, List<Int>> = Map() }
+
+fn is_placeable(ticks: [Tick], i: Int) -> Bool {
+  first = i - i % ticks_per_pulse
+  last = first + ticks_per_pulse
+  last <= ticks.size and not ticks[first..last].any(tick => tick.has(:restart))
+}
+
+fn work_out(ticks: [Tick]) -> Truth {
+  var truth = Truth {}, open = Map<Activity, Int>(), spoiled = Set<Activity>()
+  for i, tick in ticks {
+    is_known = is_placeable(ticks, i)
+    if tick.has(:restart) { open.clear() }
+    for activity in tick.toggles {
+      if open.swap_remove(activity) is some(cost) {
+        if is_known and not spoiled.has(activity) {
+          truth.costs.get_or_insert(activity, []).push(cost)
+        }
+      } else {
+        open[activity] = 0
+        spoiled.swap_remove(activity)
+      }
+    }
+
+    if not is_known or tick.has(:missing_reading) { spoiled.extend(open.keys()) }
+    if tick.has(:missing_reading) { continue }
+    charge = Int(tick.current) * tick_us
+    var payers =
+      open.keys().filter(activity => activity is not :turn).map(activity => "{activity.name}")
+    if payers.is_empty() {
+      payers = [if open.has(:turn) { "turn" } else { "idle" }]
+    }
+
+    if not is_known { payers = ["unknown"] }
+    for payer in payers {
+      truth.charges.get_or_insert(payer, 0) += charge / payers.size
+    }
+
+    for activity in open.keys() {
+      open[activity] += if activity is :turn { charge } else { charge / payers.size }
+    }
+  }
+
+  truth
+}
+
+fn Truth.charge(self, payer: Str) -> Int { @charges.get(payer) else 0 }
+
+fn Truth.costs_of(self, activity: Activity) -> List<Int> { @costs.get(activity) else [] }
+
+test "shares and averages are the true ones, however late the markers are within the wait" (
+  pattern: List<Tick>,
+  lateness: u8,
+) {
+  ticks = pattern + pattern + pattern
+  truth = work_out(ticks)
+  status = run_worker(ticks, Int(lateness) % 25, 1000)
+  expect status.measured == truth.charges.values().sum()
+  expect status.shares.turn == truth.charge("turn") and status.shares.idle == truth.charge("idle")
+  expect status.shares.refresh == truth.charge("refresh")
+  expect status.shares.radio == truth.charge("radio")
+  expect status.shares.unknown == truth.charge("unknown")
+  for runs in status.trackers {
+    costs = truth.costs_of(runs.activity)
+    expect runs.average.count == costs.size and runs.average.total == costs.sum()
+  }
+}
+
+test "under pressure and with markers too late, the total holds and no bad run is averaged" (
+  pattern: List<Tick>,
+  lateness: u8,
+) {
+  ticks = pattern + pattern + pattern
+  truth = work_out(ticks)
+  status = run_worker(ticks, Int(lateness) % 50, 8)
+  expect status.shares.total() == truth.charges.values().sum() and status.waiting == 0
+  for runs in status.trackers {
+    expect runs.average.count <= truth.costs_of(runs.activity).size
+  }
+}
+
+// Each moves its clock or its number by a little, which may be backward.
+type Noise =
+  | reading(gap: i8, length: u8, current: i32)
+  | bench_pulse(step: i8, offset: i8)
+  | device_pulse(step: i8, offset: i8)
+  | edge(begins: Bool, Activity, offset: i8)
+  | restart
+  | garbage(List<u8>)
+
+test "the books balance whatever the two sides write" (noise: List<Noise>) {
+  var state = Session(Settings {
+    wait: 500us,
+    report_interval: 50us,
+    capacity: 8,
+    costly: 100,
+    max_drift: 50,
+  })
+
+  var now = 1000, bench_number = 0, device_number = 0, boot = 0, measured = 0
+  for item in noise + noise + noise {
+    var bench = "", device = List<u8>()
+    match item {
+      :reading(gap, length, current) => {
+        start = now + max(Int(gap), 0)
+        now = start + Int(length) + 1
+        measured += (now - start) * Int(current)
+        bench = "{start} {now} {current}\n"
+      }
+      :bench_pulse(step, offset) => {
+        bench_number += 1 + Int(step) % 3
+        bench = "pulse {bench_number} {now + Int(offset)}\n"
+      }
+      :device_pulse(step, offset) => {
+        device_number += 1 + Int(step) % 3
+        device.extend("{boot} {now + Int(offset)} pulse {device_number}\n")
+      }
+      :edge(begins, activity, offset) => device.extend(
+        "{boot} {now + Int(offset)} {if begins { "begin" } else { "end" }} {activity.name}\n"
+      )
+      :restart => boot += 1
+      :garbage(bytes) => device = bytes
+    }
+
+    state.readings.receive(:bytes(bench.bytes))
+    state.markers.receive(:bytes(device))
+    _ = state.advance(is_device_quiet: true)
+    for report in state.join.take_reports() {
+      if report is :running(status) {
+        expect status.shares.total() + status.waiting == status.measured
+      }
+    }
+  }
+
+  expect state.join.finish().shares.total() == measured
+}
