@@ -21,13 +21,22 @@ pub type Buffer {
   pub readonly charge: Charge = 0,
   pub readonly merged: Int = 0,  // how many readings were merged into an earlier one
 }
+  claim @charge == charge_of(@blocks.items())
+
+spec fn charge_of(blocks: [Block]) -> Int { blocks.sum(block => block.charge) }
 
 pub fn Buffer.new(capacity: Capacity) -> Buffer { Buffer { capacity } }
 
-pub fn Buffer.is_empty(self) -> Bool { @blocks.is_empty() }
+pub fn Buffer.is_empty(self) -> Bool {
+  claim if result { @charge == 0 }
+
+  @blocks.is_empty()
+}
 
 // Readings have to be added in order of time.
 pub fn Buffer.add(edit self, reading: Reading) {
+  claim @charge == old @charge + reading.current * (reading.end - reading.start)
+
   if @blocks.size >= @capacity { @coarsen() }
   @blocks.push_back(Block { start: reading.start, end: reading.end, charge: reading.charge() })
   @charge += reading.charge()
@@ -36,6 +45,8 @@ pub fn Buffer.add(edit self, reading: Reading) {
 // Frees at least a quarter of a full buffer. Merging by length, and not in pairs, keeps the oldest
 // blocks from doubling each time while the newest stay fine.
 fn Buffer.coarsen(edit self) {
+  claim charge_of(@blocks.items()) == charge_of(old @blocks.items())
+
   old_size = @blocks.size
   extent = @blocks[old_size - 1].end - @blocks[0].start
 
@@ -51,8 +62,12 @@ fn Buffer.coarsen(edit self) {
 
 // Merges neighbors into blocks that are at most `grain` long.
 fn merge(blocks: [Block], grain: Int, crosses_gaps: Bool) -> List<Block> {
+  claim charge_of(result) == charge_of(blocks)
+
   var coarse = List<Block>()
-  for block in blocks {
+  for at, block in blocks {
+    invariant charge_of(coarse) == charge_of(blocks[..at])
+
     if coarse.last() is some(last)
         and block.end - last.start <= grain
         and (crosses_gaps or last.end == block.start) {
@@ -98,6 +113,9 @@ fn Buffer.pop_before(edit self, time: Time) -> Block? {
 
 // Removes all that was drawn before `time`, and returns its charge.
 pub fn Buffer.remove_before(edit self, time: Time) -> Charge {
+  claim result + @charge == old @charge
+  claim if time == units.end_of_time { @charge == 0 }
+
   var removed: Charge = 0
   while @pop_before(time) is some(block) { removed += block.charge }
   removed
@@ -105,6 +123,8 @@ pub fn Buffer.remove_before(edit self, time: Time) -> Charge {
 
 // Removes all that was drawn before `to`, and tells apart what was drawn since `from`.
 pub fn Buffer.remove_stretch(edit self, from: Time, to: Time) -> Portion {
+  claim result.inside + result.unplaced + @charge == old @charge
+
   var inside: Charge = 0, unplaced = @remove_before(from), covered_to = from
   while @pop_before(to) is some(block) {
     if block.has_gap {

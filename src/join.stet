@@ -4,6 +4,7 @@ import ./input { BenchLine, Damage, Marker, Pulse, Reading }
 import ./ledger { Ledger }
 import ./pulses { Matcher }
 import ./reports { CostlyPercent, Health, Report, Status }
+import ./shares { sum_of }
 import ./timeline { DriftPercent, Timeline }
 import ./units { Time }
 
@@ -41,6 +42,16 @@ pub fn Join.new(settings: Settings) -> Join {
 }
 
 pub fn Join.add_bench_line(edit self, line: BenchLine) {
+  // Only a reading that overlaps is refused, and any other adds just its own charge.
+  claim fails == (line is :reading(reading) and old @reached is some(end) and reading.start < end)
+  claim @ledger.measured
+    == old @ledger.measured
+      + if succeeds and line is :reading(reading) {
+        reading.current * (reading.end - reading.start)
+      } else {
+        0
+      }
+
   match line {
     :reading(reading) => @add_reading(reading)
     :pulse(pulse) => {
@@ -72,6 +83,8 @@ fn Join.release_pulse(edit self) {
 }
 
 pub fn Join.end_bench(edit self) {
+  claim @ledger.measured == old @ledger.measured
+
   @release_pulse()
   @matcher.end_bench()
   @advance()
@@ -81,6 +94,8 @@ pub fn Join.wants_markers(self) -> Bool { @matcher.wants_markers() }
 
 // None stands for a line that couldn't be read.
 pub fn Join.add_marker(edit self, marker: Marker?) {
+  claim @ledger.measured == old @ledger.measured
+
   @matcher.add_marker(marker)
   @advance()
 }
@@ -104,6 +119,8 @@ fn Join.apply_events(edit self) {
 // Gives up on readings because of the worker's own clock. If that leaves none, the bench has gone
 // silent and won't prompt another status, so this reports one.
 pub fn Join.time_out_before(edit self, time: Time) {
+  claim @ledger.measured == old @ledger.measured
+
   if @ledger.buffer.is_empty() { return }
   @ledger.give_up_before(time)
   if @ledger.buffer.is_empty() { @report_status() }
@@ -116,6 +133,9 @@ pub fn Join.take_reports(edit self) -> List<Report> { replace(edit @reports, [])
 
 // Closes the books. Whatever is still waiting for markers becomes unknown.
 pub fn Join.finish(edit self) -> Status {
+  claim result.measured == old @ledger.measured
+  claim sum_of(result.shares) == result.measured and result.waiting == 0
+
   @timeline.finish()
   @apply_events()
   @ledger.finish()

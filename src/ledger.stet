@@ -1,7 +1,7 @@
 // The books: every reading goes in, waits in the buffer, and comes out as someone's share.
 import ./buffer { Buffer, Capacity }
 import ./input { Activity, Reading }
-import ./shares { Running, Shares }
+import ./shares { Running, Shares, sum_of }
 import ./timeline { Event }
 import ./tracker { Run, Tracker }
 import ./units { Charge, Time }
@@ -12,6 +12,8 @@ pub type Ledger {
   pub readonly shares: Shares = Shares {},
   pub readonly trackers: [Tracker; 3] = [Tracker(:turn), Tracker(:refresh), Tracker(:radio)],
 }
+  // Every picocoulomb is in exactly one share, or is still waiting.
+  claim @measured == sum_of(@shares) + @buffer.charge
 
 pub fn Ledger.new(capacity: Capacity) -> Ledger { Ledger { buffer: Buffer(capacity) } }
 
@@ -60,6 +62,8 @@ fn Ledger.cut_off_runs(edit self) {
 }
 
 pub fn Ledger.finish(edit self) {
+  claim sum_of(@shares) == old @measured and @measured == old @measured
+
   @give_up_before(units.end_of_time)
   @cut_off_runs()
 }

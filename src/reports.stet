@@ -1,6 +1,6 @@
 // What the worker prints: lines of one word, followed by name=value pairs.
 import ./ledger { Ledger }
-import ./shares { Shares }
+import ./shares { Shares, sum_of }
 import ./tracker { Average, Run, Tracker }
 import ./units { Charge, Time }
 
@@ -19,14 +19,15 @@ pub data Health {
   rejected_windows: Int,
 }
 
-pub data Status {
-  at: Time,
-  measured: Charge,
-  shares: Shares,
-  waiting: Charge,
-  trackers: [Tracker; 3],
-  health: Health,
+pub type Status {
+  pub readonly at: Time,
+  pub readonly measured: Charge,
+  pub readonly shares: Shares,
+  pub readonly waiting: Charge,
+  pub readonly trackers: [Tracker; 3],
+  pub readonly health: Health,
 }
+  claim @measured == sum_of(@shares) + @waiting
 
 pub type Report = costly(CostlyTurn) | running(Status) | final(Status)
 

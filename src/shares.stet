@@ -12,6 +12,10 @@ pub data Shares {
 
 pub data Running { turn: Bool, refresh: Bool, radio: Bool }
 
+pub spec fn sum_of(shares: Shares) -> Int {
+  shares.turn + shares.refresh + shares.radio + shares.idle + shares.unknown
+}
+
 pub fn Shares.total(self) -> Charge { @turn + @refresh + @radio + @idle + @unknown }
 
 pub fn Shares.plus(self, other: Shares) -> Shares {
@@ -26,6 +30,8 @@ pub fn Shares.plus(self, other: Shares) -> Shares {
 
 // A page turn encloses its refresh, so its own share is only what nothing else explains.
 pub fn divide(charge: Charge, running: Running) -> Shares {
+  claim sum_of(result) == charge and result.unknown == 0
+
   if running.refresh and running.radio {
     Shares { refresh: charge - charge / 2, radio: charge / 2 }
   } else if running.refresh {
