@@ -25,6 +25,13 @@ pub type Buffer {
 
 spec fn charge_of(blocks: [Block]) -> Int { blocks.sum(block => block.charge) }
 
+// Whether the microsecond at `time` is held as one that was measured.
+spec fn covers(blocks: [Block], time: Int) -> Bool {
+  any block in blocks { not block.has_gap and block.start <= time < block.end }
+}
+
+pub spec fn Buffer.covers(self, time: Int) -> Bool { covers(@blocks.items(), time) }
+
 pub fn Buffer.new(capacity: Capacity) -> Buffer { Buffer { capacity } }
 
 pub fn Buffer.is_empty(self) -> Bool {
@@ -37,6 +44,13 @@ pub fn Buffer.is_empty(self) -> Bool {
 pub fn Buffer.add(edit self, reading: Reading) {
   claim @charge == old @charge + reading.current * (reading.end - reading.start)
 
+  // Coarsening never passes a missing reading off as measured.
+  claim every time: Int {
+    if @covers(time) {
+      (old self).covers(time) or reading.start <= time < reading.end
+    }
+  }
+
   if @blocks.size >= @capacity { @coarsen() }
   @blocks.push_back(Block { start: reading.start, end: reading.end, charge: reading.charge() })
   @charge += reading.charge()
@@ -46,6 +60,9 @@ pub fn Buffer.add(edit self, reading: Reading) {
 // blocks from doubling each time while the newest stay fine.
 fn Buffer.coarsen(edit self) {
   claim charge_of(@blocks.items()) == charge_of(old @blocks.items())
+  claim every time: Int {
+    if @covers(time) { (old self).covers(time) }
+  }
 
   old_size = @blocks.size
   extent = @blocks[old_size - 1].end - @blocks[0].start
@@ -63,10 +80,16 @@ fn Buffer.coarsen(edit self) {
 // Merges neighbors into blocks that are at most `grain` long.
 fn merge(blocks: [Block], grain: Int, crosses_gaps: Bool) -> List<Block> {
   claim charge_of(result) == charge_of(blocks)
+  claim every time: Int {
+    if covers(result, time) { covers(blocks, time) }
+  }
 
   var coarse = List<Block>()
   for at, block in blocks {
     invariant charge_of(coarse) == charge_of(blocks[..at])
+    invariant every time: Int {
+      if covers(coarse, time) { covers(blocks, time) }
+    }
 
     if coarse.last() is some(last)
         and block.end - last.start <= grain
@@ -99,6 +122,14 @@ fn Block.split(self, at: Time) -> (Block, Block) {
 
 // Removes the oldest block, or as much of it as is before `time`.
 fn Buffer.pop_before(edit self, time: Time) -> Block? {
+  claim every other: Int {
+    if @covers(other) { (old self).covers(other) }
+  }
+
+  claim if result is some(block) and not block.has_gap {
+    every other in block.start..block.end { (old self).covers(other) }
+  }
+
   if (try @blocks.first()).start >= time { return none }
   var block = try @blocks.pop_front()
   if block.end > time {
@@ -115,18 +146,41 @@ fn Buffer.pop_before(edit self, time: Time) -> Block? {
 pub fn Buffer.remove_before(edit self, time: Time) -> Charge {
   claim result + @charge == old @charge
   claim if time == units.end_of_time { @charge == 0 }
+  claim every other: Int {
+    if @covers(other) { (old self).covers(other) }
+  }
 
   var removed: Charge = 0
-  while @pop_before(time) is some(block) { removed += block.charge }
+  while @pop_before(time) is some(block) {
+    invariant every other: Int {
+      if @covers(other) { (old self).covers(other) }
+    }
+
+    removed += block.charge
+  }
+
   removed
 }
 
 // Removes all that was drawn before `to`, and tells apart what was drawn since `from`.
 pub fn Buffer.remove_stretch(edit self, from: Time, to: Time) -> Portion {
   claim result.inside + result.unplaced + @charge == old @charge
+  claim every time: Int {
+    if @covers(time) { (old self).covers(time) }
+  }
+
+  claim if result.is_whole {
+    every time in from..to { (old self).covers(time) }
+  }
 
   var inside: Charge = 0, unplaced = @remove_before(from), covered_to = from
   while @pop_before(to) is some(block) {
+    invariant every time: Int {
+      if @covers(time) { (old self).covers(time) }
+    }
+
+    invariant every time in from..covered_to { (old self).covers(time) }
+
     if block.has_gap {
       unplaced += block.charge
     } else {

@@ -14,23 +14,78 @@ pub type Ledger {
 }
   // Every picocoulomb is in exactly one share, or is still waiting.
   claim @measured == sum_of(@shares) + @buffer.charge
+  claim every activity: Activity { @trackers[Int(activity)].activity == activity }
 
 pub fn Ledger.new(capacity: Capacity) -> Ledger { Ledger { buffer: Buffer(capacity) } }
 
 pub fn Ledger.tracker(self, activity: Activity) -> Tracker { @trackers[Int(activity)] }
 
+spec fn Ledger.is_unspoiled(self, activity: Activity) -> Bool {
+  @tracker(activity).state is :running(_)
+}
+
 pub fn Ledger.add_reading(edit self, reading: Reading) {
+  claim identical(@trackers, old @trackers)
+  claim every time: Int {
+    if @buffer.covers(time) {
+      (old @buffer).covers(time) or reading.start <= time < reading.end
+    }
+  }
+
   @measured += reading.charge()
   @buffer.add(reading)
 }
 
 // Stops waiting for markers about anything before `time`.
 pub fn Ledger.give_up_before(edit self, time: Time) {
+  claim identical(@trackers, old @trackers)
+  claim @shares == Shares { ..old @shares, unknown: @shares.unknown }
+  claim every other: Int {
+    if @buffer.covers(other) { (old @buffer).covers(other) }
+  }
+
   @shares.unknown += @buffer.remove_before(time)
 }
 
 // Returns the run that this event ended, if it went into an average.
 pub fn Ledger.apply(edit self, event: Event) -> Run? {
+  // An average changes only at the end of a run that's still unspoiled, and then by that run.
+  claim every activity: Activity {
+    if event == :edge(:end(activity)) and (old self).tracker(activity).state is :running(run) {
+      @tracker(activity).average.count == (old self).tracker(activity).average.count + 1
+        and @tracker(activity).average.total
+          == (old self).tracker(activity).average.total + run.drawn.cost_of(activity)
+    } else {
+      @tracker(activity).average == (old self).tracker(activity).average
+    }
+  }
+
+  // Only a new begin makes up for a spoiled run.
+  claim every activity: Activity {
+    if @is_unspoiled(activity) and event != :edge(:begin(activity)) {
+      (old self).is_unspoiled(activity)
+    }
+  }
+
+  // No run gets past a restart, unknown time or a missing reading unspoiled.
+  claim every activity: Activity {
+    if @is_unspoiled(activity) {
+      event is not (:restart | :unknown_time)
+        and if event is :stretch(from, to) {
+          every time in from..to { (old @buffer).covers(time) }
+        }
+    }
+  }
+
+  claim every time: Int {
+    if @buffer.covers(time) { (old @buffer).covers(time) }
+  }
+
+  // An activity that isn't running is charged nothing.
+  claim (old self).tracker(:turn).is_running() or @shares.turn == old @shares.turn
+  claim (old self).tracker(:refresh).is_running() or @shares.refresh == old @shares.refresh
+  claim (old self).tracker(:radio).is_running() or @shares.radio == old @shares.radio
+
   match event {
     :stretch(from, to) => @settle(from, to)
     :edge(:begin(activity)) => @trackers[Int(activity)].begin()
@@ -63,6 +118,9 @@ fn Ledger.cut_off_runs(edit self) {
 
 pub fn Ledger.finish(edit self) {
   claim sum_of(@shares) == old @measured and @measured == old @measured
+  claim every activity: Activity {
+    @tracker(activity).average == (old self).tracker(activity).average
+  }
 
   @give_up_before(units.end_of_time)
   @cut_off_runs()

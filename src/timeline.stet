@@ -126,7 +126,16 @@ fn clocks_agree(opening: Anchor, closing: Anchor, max_drift: DriftPercent) -> Bo
 fn to_bench_time(at: Time, opening: Anchor, closing: Anchor) -> Time {
   require opening.device <= at <= closing.device
   require opening.device < closing.device and opening.bench < closing.bench
+  claim opening.bench <= result <= closing.bench
+  claim if at == opening.device { result == opening.bench }
+  claim if at == closing.device { result == closing.bench }
 
   scaled = i128(at - opening.device) * (closing.bench - opening.bench)
   opening.bench + Int(scaled / (closing.device - opening.device))
+}
+
+pub proof fn order_is_kept(earlier: Time, later: Time, opening: Anchor, closing: Anchor) {
+  require opening.device <= earlier <= later <= closing.device
+  require opening.device < closing.device and opening.bench < closing.bench
+  claim to_bench_time(earlier, opening, closing) <= to_bench_time(later, opening, closing)
 }
