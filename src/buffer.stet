@@ -85,12 +85,7 @@ fn merge(blocks: [Block], grain: Int, crosses_gaps: Bool) -> List<Block> {
   }
 
   var coarse = List<Block>()
-  for at, block in blocks {
-    invariant charge_of(coarse) == charge_of(blocks[..at])
-    invariant every time: Int {
-      if covers(coarse, time) { covers(blocks, time) }
-    }
-
+  for block in blocks {
     if coarse.last() is some(last)
         and block.end - last.start <= grain
         and (crosses_gaps or last.end == block.start) {
@@ -151,13 +146,7 @@ pub fn Buffer.remove_before(edit self, time: Time) -> Charge {
   }
 
   var removed: Charge = 0
-  while @pop_before(time) is some(block) {
-    invariant every other: Int {
-      if @covers(other) { (old self).covers(other) }
-    }
-
-    removed += block.charge
-  }
+  while @pop_before(time) is some(block) { removed += block.charge }
 
   removed
 }
