@@ -44,6 +44,7 @@ pub fn Join.new(settings: Settings) -> Join {
 pub fn Join.add_bench_line(edit self, line: BenchLine) {
   // Only a reading that overlaps is refused, and any other adds just its own charge.
   claim fails == (line is :reading(reading) and old @reached is some(end) and reading.start < end)
+  claim @reached == if succeeds and line is :reading(reading) { reading.end } else { old @reached }
   claim @ledger.measured
     == old @ledger.measured
       + if succeeds and line is :reading(reading) {
@@ -83,7 +84,7 @@ fn Join.release_pulse(edit self) {
 }
 
 pub fn Join.end_bench(edit self) {
-  claim @ledger.measured == old @ledger.measured
+  claim @ledger.measured == old @ledger.measured and @reached == old @reached
 
   @release_pulse()
   @matcher.end_bench()
@@ -94,7 +95,7 @@ pub fn Join.wants_markers(self) -> Bool { @matcher.wants_markers() }
 
 // None stands for a line that couldn't be read.
 pub fn Join.add_marker(edit self, marker: Marker?) {
-  claim @ledger.measured == old @ledger.measured
+  claim @ledger.measured == old @ledger.measured and @reached == old @reached
 
   @matcher.add_marker(marker)
   @advance()
@@ -119,7 +120,7 @@ fn Join.apply_events(edit self) {
 // Gives up on readings because of the worker's own clock. If that leaves none, the bench has gone
 // silent and won't prompt another status, so this reports one.
 pub fn Join.time_out_before(edit self, time: Time) {
-  claim @ledger.measured == old @ledger.measured
+  claim @ledger.measured == old @ledger.measured and @reached == old @reached
 
   if @ledger.buffer.is_empty() { return }
   @ledger.give_up_before(time)
