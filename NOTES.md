@@ -6,6 +6,7 @@ SPEC.md is a short brief, so these were decided here. README.md gives each decis
 - **Who pays when activities overlap?** A refresh and the radio split the charge evenly. A page turn costs all that was drawn while it ran.
 - **What is unusually costly?** More than 150% of the average of the earlier page turns, once there are ten.
 - **Can markers overtake each other?** They're taken to be late but in order. One that steps back in time makes the time around it unknown.
+- **Can the bench's clock be trusted?** It's taken as the reference. If it jumps back, or a reading's time is garbled far into the future, later readings are refused as overlaps until they pass it.
 - **Energy or charge?** No voltage is measured, so every figure is a charge.
 
 ## Rules that must always hold
@@ -13,5 +14,18 @@ SPEC.md is a short brief, so these were decided here. README.md gives each decis
 2. Coarsening never changes the total.
 3. An activity that spans missing readings or a device restart is never in an average.
 4. Charge is only blamed on an activity that was running at the time, by the bench's clock. If the worker can't tell, the charge is unknown.
-5. No reading waits for markers longer than the limit, and a silent device never holds up a live bench.
+5. On a live bench, no reading waits for markers longer than the limit, and a silent device never holds up the readings.
 6. Memory doesn't grow with the length of the run.
+
+## Other rules
+- A live reading's wait ends when either the bench's clock or the worker's own has moved on by `--wait`. If that leaves nothing waiting, a status is printed.
+- In a replay, only the bench's clock ends a reading's wait. If a wanted marker doesn't come for a whole `--wait`, the readings go on without it until markers come again.
+- A lost marker only shows at that activity's next one. Earlier windows aren't revised, so their charge stays with the activity or with idle time.
+- A run that's cut by a restart, or is still going at the end, counts as left out. So does an end with no begin.
+- A window with over 100,000 begins and ends is unknown.
+- No page turn is costly while the mean is zero or negative, as it is when the battery charges. Costly turns stay in the average.
+- A line of over 4,096 bytes is damaged, and so is a last line with no line ending. Of several damaged lines in a row, only the first is named on standard error, but all are counted.
+- A damaged reading is a missing one, and isn't part of the measured total.
+- Markers past the end of the readings are ignored.
+- Reports are never dropped. If 4,096 are waiting to be read, the worker stops reading its inputs.
+- After a signal, the final totals have 5 s to print, and then the program ends by that signal.
