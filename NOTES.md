@@ -5,6 +5,7 @@ SPEC.md is a short brief, so these were decided here. README.md gives each decis
 - **What do benches and devices write?** The brief has no format. Both write lines of text, and the bench numbers the pulses.
 - **Who pays when activities overlap?** A refresh and the radio split the charge evenly. A page turn costs all that was drawn while it ran.
 - **What is unusually costly?** More than 150% of the average of the earlier page turns, once there are ten.
+- **How long does a damaged marker cast doubt?** By rule 4, until each activity's next marker or a restart. So if a device never uses its radio, one damaged line makes all later charge unknown, though page turns are still averaged and judged. Should an activity that the log has never named be taken as off instead? Today a device can end the doubt by writing a spare `end radio`, which costs one window.
 - **Can markers overtake each other?** They're taken to be late but in order. One that steps back in time makes the time around it unknown.
 - **Can the bench's clock be trusted?** It's taken as the reference. If it jumps back, or a reading's time is garbled far into the future, later readings are refused as overlaps until they pass it.
 - **Energy or charge?** No voltage is measured, so every figure is a charge.
@@ -20,7 +21,8 @@ SPEC.md is a short brief, so these were decided here. README.md gives each decis
 ## Other rules
 - A live reading's wait ends when either the bench's clock or the worker's own has moved on by `--wait`. If that leaves nothing waiting, a status is printed.
 - In a replay, only the bench's clock ends a reading's wait. If a wanted marker doesn't come for a whole `--wait`, the readings go on without it until markers come again.
-- A lost marker only shows at that activity's next one. Earlier windows aren't revised, so their charge stays with the activity or with idle time.
+- Nothing is taken to be running when the device's log begins, or after a restart. But a damaged line just before a new boot's first marker may belong to that boot, so its doubt stays.
+- A marker that's lost with no trace only shows at that activity's next one. Earlier windows aren't revised, so their charge stays with the activity or with idle time.
 - A run that's cut by a restart, or is still going at the end, counts as left out. So does an end with no begin.
 - A window with over 100,000 begins and ends is unknown.
 - No page turn is costly while the mean is zero or negative, as it is when the battery charges. Costly turns stay in the average.

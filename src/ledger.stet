@@ -91,7 +91,8 @@ pub fn Ledger.apply(edit self, event: Event) -> Run? {
     :edge(:begin(activity)) => @trackers[Int(activity)].begin()
     :edge(:end(activity)) => return @trackers[Int(activity)].end()
     :unknown_time => for edit each_tracker in @trackers { each_tracker.spoil() }
-    :restart => @cut_off_runs()
+    :doubt(activity) => @trackers[Int(activity)].doubt()
+    :restart => for edit each_tracker in @trackers { each_tracker.reset() }
   }
 
   none
@@ -99,21 +100,22 @@ pub fn Ledger.apply(edit self, event: Event) -> Run? {
 
 fn Ledger.settle(edit self, from: Time, to: Time) {
   running = Running {
-    turn: @tracker(:turn).is_running(),
-    refresh: @tracker(:refresh).is_running(),
-    radio: @tracker(:radio).is_running(),
+    turn: @tracker(:turn).belief(),
+    refresh: @tracker(:refresh).belief(),
+    radio: @tracker(:radio).belief(),
   }
 
   portion = @buffer.remove_stretch(from, to)
   drawn = shares.divide(portion.inside, running)
-  @shares = @shares.plus(Shares { ..drawn, unknown: portion.unplaced })
+  @shares = @shares.plus(drawn)
+  @shares.unknown += portion.unplaced
   for edit each_tracker in @trackers {
-    if portion.is_whole { each_tracker.record(from, to, drawn) } else { each_tracker.spoil() }
+    if portion.is_whole and running.knows_cost_of(each_tracker.activity) {
+      each_tracker.record(from, to, drawn)
+    } else {
+      each_tracker.spoil()
+    }
   }
-}
-
-fn Ledger.cut_off_runs(edit self) {
-  for edit each_tracker in @trackers { each_tracker.cut_off() }
 }
 
 pub fn Ledger.finish(edit self) {
@@ -123,5 +125,5 @@ pub fn Ledger.finish(edit self) {
   }
 
   @give_up_before(units.end_of_time)
-  @cut_off_runs()
+  for edit each_tracker in @trackers { each_tracker.cut_off() }
 }

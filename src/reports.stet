@@ -59,8 +59,10 @@ pub fn Report.lines(self) -> Text {
 
 fn costly_line(turn: CostlyTurn) -> Text {
   Run { duration, until, drawn } = turn.run
+  unknown = if drawn.unknown != 0 { " unknown_pc={drawn.unknown}" } else { "" }
   "costly at_us={until - duration} duration_us={duration} charge_pc={drawn.total()}"
-    + " mean_pc={turn.mean} turn_pc={drawn.turn} refresh_pc={drawn.refresh} radio_pc={drawn.radio}\n"
+    + " mean_pc={turn.mean} turn_pc={drawn.turn} refresh_pc={drawn.refresh} radio_pc={drawn.radio}"
+    + "{unknown}\n"
 }
 
 fn status_lines(title: Str, status: Status) -> Text {
@@ -79,6 +81,7 @@ fn status_lines(title: Str, status: Status) -> Text {
 
 fn average_line(at: Time, runs: Tracker) -> Text {
   mean = if runs.average.mean() is some(charge) { " mean_pc={charge}" } else { "" }
+  doubt = if runs.is_in_doubt { " in_doubt=1" } else { "" }
   "average at_us={at} activity={runs.activity.name} count={runs.average.count}"
-    + " left_out={runs.left_out}{mean}\n"
+    + " left_out={runs.left_out}{mean}{doubt}\n"
 }

@@ -12,3 +12,16 @@ test "a costly turn's line says when it began, and where its charge went" {
   expect Report.costly(CostlyTurn { run, mean: 25 }).lines()
     == "costly at_us=70 duration_us=30 charge_pc=321 mean_pc=25 turn_pc=1 refresh_pc=20 radio_pc=300\n"
 }
+
+test "a costly turn's parts add up even if it's unknown who drew some of it" {
+  run = Run { duration: 30, until: 100, drawn: Shares { turn: 1, unknown: 50 } }
+  expect Report.costly(CostlyTurn { run, mean: 25 })
+    .lines()
+    .ends_with(" charge_pc=51 mean_pc=25 turn_pc=1 refresh_pc=0 radio_pc=0 unknown_pc=50\n")
+}
+
+test "an activity's line says if it's in doubt" {
+  var radio = Tracker(:radio)
+  radio.doubt()
+  expect average_line(5, radio) == "average at_us=5 activity=radio count=0 left_out=0 in_doubt=1\n"
+}

@@ -1,4 +1,6 @@
+import ./reports { Status }
 import ./shares { Shares }
+import ./tracker { Average }
 
 fn with_readings(text: Str) -> Session {
   var session =
@@ -28,4 +30,57 @@ test "an overlapping reading is named by its line" {
   expect session.advance(true) == :nothing and session.join.ledger.measured == 20
   expect session.take_warnings()
     == [Warning { source: "readings", line_number: 2, damage: :overlap }]
+}
+
+// The bench reads 1 uA, and both clocks have a pulse every 1000 us. Each text is what the device
+// writes between two pulses.
+fn final_status(windows: [Str]) -> Status {
+  var bench = "pulse 0 0\n", device = "1 0 pulse 0\n"
+  for i, lines in windows {
+    end = (i + 1) * 1000
+    bench.add("{end - 1000} {end} 1\npulse {i + 1} {end}\n")
+    device.add("{lines}\n1 {end} pulse {i + 1}\n")
+  }
+
+  var session = with_readings(bench)
+  session.markers.receive(:bytes(device.bytes))
+  session.markers.receive(:end)
+  _ = session.advance(false)
+  session.join.finish()
+}
+
+const one_refresh = "1 3100 begin refresh\n1 3300 end refresh"
+
+test "an activity whose end may have been damaged isn't charged from then on" {
+  status = final_status(["1 100 begin radio", "1 1100 end rad", "", one_refresh, "", ""])
+  expect status.shares == Shares { radio: 900, idle: 100, unknown: 5000 }
+  expect status.trackers.all(runs => runs.average.count == 0)
+  expect status.trackers.map(runs => runs.left_out) == [0, 1, 1]
+}
+
+test "time isn't idle after what may have been a begin, until each activity is heard of again" {
+  status = final_status([
+    "",
+    "1 1100 begin rad",
+    "",
+    one_refresh,
+    "1 4100 end radio",
+    "1 5400 begin turn\n1 5500 end turn",
+  ])
+  expect status.shares == Shares { turn: 100, idle: 1500, unknown: 4400 }
+  expect status.trackers.map(runs => runs.average.count) == [1, 0, 0]
+}
+
+test "page turns are still averaged while the radio is in doubt" {
+  status = final_status(["garbage", "1 1100 begin turn\n1 1400 end turn"])
+  expect status.shares == Shares { unknown: 2000 }
+  expect status.trackers[0].average == Average { count: 1, total: 300 }
+}
+
+test "a restart ends the doubt, unless the damaged line may have come after it" {
+  (lines, idle) = each(("garbage\n1 5 pulse 0\n", 10), ("1 5 pulse 0\ngarbage\n", 0))
+  var session = with_readings("pulse 1 0\n0 10 1\npulse 2 10\n")
+  session.markers.receive(:bytes("{lines}2 0 pulse 1\n2 10 pulse 2\n".bytes))
+  _ = session.advance(true)
+  expect session.join.finish().shares == Shares { idle, unknown: 10 - idle }
 }

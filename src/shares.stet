@@ -10,7 +10,8 @@ pub data Shares {
   unknown: Charge = 0,
 }
 
-pub data Running { turn: Bool, refresh: Bool, radio: Bool }
+// None means that the worker can't tell.
+pub data Running { turn: Bool?, refresh: Bool?, radio: Bool? }
 
 pub spec fn sum_of(shares: Shares) -> Int {
   shares.turn + shares.refresh + shares.radio + shares.idle + shares.unknown
@@ -30,19 +31,24 @@ pub fn Shares.plus(self, other: Shares) -> Shares {
 
 // A page turn encloses its refresh, so its own share is only what nothing else explains.
 pub fn divide(charge: Charge, running: Running) -> Shares {
-  claim sum_of(result) == charge and result.unknown == 0
-
-  if running.refresh and running.radio {
-    Shares { refresh: charge - charge / 2, radio: charge / 2 }
-  } else if running.refresh {
-    Shares { refresh: charge }
-  } else if running.radio {
-    Shares { radio: charge }
-  } else if running.turn {
-    Shares { turn: charge }
-  } else {
-    Shares { idle: charge }
+  claim sum_of(result) == charge
+  claim if running.turn is not none and running.refresh is not none and running.radio is not none {
+    result.unknown == 0
   }
+
+  match (running.turn, running.refresh, running.radio) {
+    (_, some(true), some(true)) => Shares { refresh: charge - charge / 2, radio: charge / 2 }
+    (_, some(true), some(false)) => Shares { refresh: charge }
+    (_, some(false), some(true)) => Shares { radio: charge }
+    (some(true), some(false), some(false)) => Shares { turn: charge }
+    (some(false), some(false), some(false)) => Shares { idle: charge }
+    else => Shares { unknown: charge }
+  }
+}
+
+// A page turn costs all that's drawn, so it doesn't matter who else is running.
+pub fn Running.knows_cost_of(self, activity: Activity) -> Bool {
+  activity is :turn or (@refresh is not none and @radio is not none)
 }
 
 // What one run of an activity cost, given all that was drawn while it ran.
@@ -65,4 +71,12 @@ test "a page turn pays only when nothing else is running" {
   expect divide(7, Running { turn: true, refresh: false, radio: true }) == Shares { radio: 7 }
   expect divide(7, Running { turn: true, refresh: false, radio: false }) == Shares { turn: 7 }
   expect divide(7, Running { turn: false, refresh: false, radio: false }) == Shares { idle: 7 }
+}
+
+test "a charge is unknown if an activity that's in doubt could have to pay" {
+  other = each(false, true)
+  expect divide(7, Running { turn: true, refresh: other, radio: none }) == Shares { unknown: 7 }
+  expect divide(7, Running { turn: true, refresh: none, radio: other }) == Shares { unknown: 7 }
+  expect divide(7, Running { turn: none, refresh: false, radio: false }) == Shares { unknown: 7 }
+  expect divide(7, Running { turn: none, refresh: true, radio: false }) == Shares { refresh: 7 }
 }

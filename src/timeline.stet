@@ -13,7 +13,8 @@ pub type DriftPercent = Int where 1 <= it <= 50
 pub type Event =
   | stretch(from: Time, to: Time)  // bench time in which nothing began or ended
   | edge(Edge)
-  | unknown_time  // time passed here that can't be placed
+  | unknown_time     // time passed here that can't be placed
+  | doubt(Activity)  // it may have begun or ended unseen, which only its next edge can settle
   | restart
 
 // One pulse, on both clocks.
@@ -25,6 +26,7 @@ pub type Timeline {
   max_window: Int,  // in microseconds
   max_drift: DriftPercent,
   previous: Marker? = none,
+  follows_damage: Bool = false,  // whether a damaged line has come since `previous`
   running: Set<Activity> = Set(),
   window: Window? = none,
   events: List<Event> = [],
@@ -40,8 +42,9 @@ pub fn Timeline.new(max_window: Duration, max_drift: DriftPercent) -> Timeline {
 pub fn Timeline.take_events(edit self) -> List<Event> { replace(edit @events, []) }
 
 pub fn Timeline.add(edit self, entry: Entry) {
-  :marker(marker, bench_time) = entry else return @reject_window()
+  :marker(marker, bench_time) = entry else return @add_damage()
   @check_clock(marker)
+  @follows_damage = false
   if marker.mark is :edge(edge) {
     @add_edge(marker.at, edge)
   } else if bench_time is some(bench) {
@@ -52,6 +55,17 @@ pub fn Timeline.add(edit self, entry: Entry) {
 // Gives up on the markers that no pulse came after.
 pub fn Timeline.finish(edit self) { @abandon_window() }
 
+// The line could have been any marker.
+fn Timeline.add_damage(edit self) {
+  @reject_window()
+  @doubt_all()
+  @follows_damage = true
+}
+
+fn Timeline.doubt_all(edit self) {
+  for activity in Activity.all { @events.push(:doubt(activity)) }
+}
+
 fn Timeline.check_clock(edit self, marker: Marker) {
   previous = replace(edit @previous, marker) else return
   if marker.boot != previous.boot {
@@ -59,6 +73,9 @@ fn Timeline.check_clock(edit self, marker: Marker) {
     @running.clear()
     @restarts += 1
     @events.push(:restart)
+
+    // The damaged line may have been the new boot's first.
+    if @follows_damage { @doubt_all() }
   } else if marker.at < previous.at or @is_window_too_long(marker.at) {
     @reject_window()
   }

@@ -60,7 +60,8 @@ test "a damaged, lost or out-of-order marker spoils its own window, and not the 
     "1 2000 pulse 3 @2000",
   ])
   expect events.filter(event => event is :stretch(_, _)) == [:stretch(1000, 2000)]
-  expect events[events.size - 2] == :unknown_time
+  expect events.filter(event => event is not :doubt(_)).last_items(2)
+    == [:unknown_time, :stretch(1000, 2000)]
 }
 
 test "a window that's longer than the wait is rejected" {

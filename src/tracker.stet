@@ -13,6 +13,7 @@ pub data Average { count: Int = 0, total: Charge = 0 }
 pub type Tracker {
   pub readonly activity: Activity,
   pub readonly state: State = :stopped,
+  pub readonly is_in_doubt: Bool = false,  // It may have begun or ended unseen.
   pub readonly average: Average = Average {},
   pub readonly left_out: Int = 0,
 }
@@ -26,8 +27,13 @@ pub fn Tracker.new(activity: Activity) -> Tracker { Tracker { activity } }
 
 pub fn Tracker.is_running(self) -> Bool { @state is not :stopped }
 
+// Whether it's running, or none if there's no telling.
+pub fn Tracker.belief(self) -> Bool? {
+  if @is_in_doubt { none } else { @is_running() }
+}
+
 pub fn Tracker.begin(edit self) {
-  @cut_off()
+  @reset()
   @state = :running(Run {})
 }
 
@@ -42,6 +48,18 @@ pub fn Tracker.spoil(edit self) {
   if @is_running() { @state = :spoiled }
 }
 
+// The doubt lasts until the next begin, end or reset.
+pub fn Tracker.doubt(edit self) {
+  @spoil()
+  @is_in_doubt = true
+}
+
+// For when the activity is known to have stopped, though no end was seen.
+pub fn Tracker.reset(edit self) {
+  @cut_off()
+  @is_in_doubt = false
+}
+
 // Stops a run whose end will never come.
 pub fn Tracker.cut_off(edit self) {
   if @is_running() { @left_out += 1 }
@@ -50,6 +68,7 @@ pub fn Tracker.cut_off(edit self) {
 
 // Returns the run, if it went into the average.
 pub fn Tracker.end(edit self) -> Run? {
+  @is_in_doubt = false
   :running(run) = replace(edit @state, :stopped) else {
     @left_out += 1
     return none
