@@ -29,6 +29,12 @@ pub table Damage | message: LogLine {
   cut_off        | "the last line has no line ending, so it may have been cut off"
 }
 
+pub fn Edge.activity(self) -> Activity {
+  match self {
+    :begin(activity) | :end(activity) => activity
+  }
+}
+
 pub fn Reading.charge(self) -> Charge { i128(@current) * (@end - @start) }
 
 fn parse_time(word: [u8]) -> Time {

@@ -84,3 +84,15 @@ test "a restart ends the doubt, unless the damaged line may have come after it" 
   _ = session.advance(true)
   expect session.join.finish().shares == Shares { idle, unknown: 10 - idle }
 }
+
+test "a begin that was overtaken by its own end isn't charged from then on" {
+  between = each("", "1 1050 begin turn\n1 1060 end turn\n")
+  status = final_status(["", "1 1200 end radio\n{between}1 1100 begin radio", "", one_refresh])
+  expect status.shares == Shares { idle: 1000, unknown: 3000 }
+}
+
+test "markers of different activities that change places cost only their own window" {
+  swapped = "1 1200 begin turn\n1 1300 end turn\n1 1100 begin radio"
+  status = final_status(["", swapped, "1 2500 end radio"])
+  expect status.shares == Shares { radio: 500, idle: 1500, unknown: 1000 }
+}

@@ -28,6 +28,7 @@ pub type Timeline {
   previous: Marker? = none,
   follows_damage: Bool = false,  // whether a damaged line has come since `previous`
   running: Set<Activity> = Set(),
+  edge_times: [Time; 3] = [0; 3],  // each activity's last edge in this boot, on the device's clock
   window: Window? = none,
   events: List<Event> = [],
   pub readonly restarts: Int = 0,
@@ -71,6 +72,7 @@ fn Timeline.check_clock(edit self, marker: Marker) {
   if marker.boot != previous.boot {
     @reject_window()
     @running.clear()
+    @edge_times = [0; 3]
     @restarts += 1
     @events.push(:restart)
 
@@ -93,8 +95,12 @@ fn Timeline.add_edge(edit self, at: Time, edge: Edge) {
     :end(activity) => @running.swap_remove(activity)
   }
 
-  if not is_expected { @reject_window() }
+  // If an activity's edges overtook each other, the last to come needn't be the last that happened.
+  activity = edge.activity()
+  was_overtaken = at < replace(edit @edge_times[Int(activity)], at)
+  if not is_expected or was_overtaken { @reject_window() }
   if edit @window is some(window) { window.edges.push((at, edge)) } else { @add_unplaced(edge) }
+  if was_overtaken { @events.push(:doubt(activity)) }
 }
 
 fn Timeline.add_anchor(edit self, closing: Anchor) {
