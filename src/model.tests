@@ -4,32 +4,82 @@ import ./join { Settings }
 import ./reports { Status }
 import ./session { Session }
 
-const tick_us = 10
+const tick_us = 100
 const ticks_per_pulse = 4
+const longest_reading = 3  // in ticks
 
-type Fault = missing_reading | restart
+type Fault = missing_reading | restart | bench_misses_pulse | device_misses_pulse
 
-// Each tick has one reading. A restart and then the toggles happen as it starts.
-data Tick { current: i8, toggles: List<Activity>, fault: Fault?, fault_dice: u8 }
+// How long a tick takes on the device's clock. The two ends are more drift than is allowed.
+type Pace = Int where 89 <= it <= 111
+
+// A pulse, a restart and then the toggles happen as a tick starts.
+data Tick {
+  current: i8,
+  extends_reading: Bool,
+  pace: Pace,
+  toggles: List<Activity>,
+  fault: Fault?,
+  fault_dice: u8,
+}
 
 fn Tick.has(self, fault: Fault) -> Bool { @fault == fault and @fault_dice % 3 == 1 }
+
+fn Tick.is_measured(self) -> Bool { not @has(:missing_reading) }
+
+fn has_fault(ticks: [Tick], i: Int, fault: Fault) -> Bool {
+  ticks.get(i) is some(tick) and tick.has(fault)
+}
+
+fn has_shared_pulse(ticks: [Tick], i: Int) -> Bool {
+  misses: [Fault] = [:bench_misses_pulse, :device_misses_pulse]
+  i % ticks_per_pulse == 0 and not misses.any(fault => has_fault(ticks, i, fault))
+}
+
+// The ticks at which each pair of neighboring shared pulses came.
+fn windows(ticks: [Tick]) -> List<(Int, Int)> {
+  pulses = List.filled_by(ticks.size + 1, i => i).filter(i => has_shared_pulse(ticks, i))
+  List.filled_by(max(pulses.size - 1, 0), i => (pulses[i], pulses[i + 1]))
+}
+
+// Keeps the current steady within a reading, and the drift between two shared pulses. The logs
+// couldn't show a change there, so no worker could be exact about one.
+fn steadied(take ticks: List<Tick>) -> List<Tick> {
+  var length = 0
+  for i in 0..ticks.size {
+    can_extend = 0 < length < longest_reading and ticks[i].is_measured()
+    ticks[i].extends_reading = ticks[i].extends_reading and can_extend
+    if ticks[i].extends_reading { ticks[i].current = ticks[i - 1].current } else { length = 0 }
+    if ticks[i].is_measured() { length += 1 }
+    if i > 0 and not has_shared_pulse(ticks, i) { ticks[i].pace = ticks[i - 1].pace }
+  }
+
+  ticks
+}
 
 // The lines that each side writes at a tick.
 data Lines { bench: Text = "", device: Text = "" }
 
-// The device's clock runs 10% fast, and starts again at each boot.
+// The device's clock starts again at each boot.
 fn write_lines(ticks: [Tick]) -> List<Lines> {
   var all = List<Lines>(), running = Set<Activity>(), boot = 1, device_time = 777
+  var reading_start = 0
   for i in 0..=ticks.size {
     var lines = Lines {}
     if i % ticks_per_pulse == 0 {
-      lines.bench.add("pulse {i} {i * tick_us}\n")
-      lines.device.add("{boot} {device_time} pulse {i}\n")
+      if not has_fault(ticks, i, :bench_misses_pulse) {
+        lines.bench.add("pulse {i} {i * tick_us}\n")
+      }
+
+      if not has_fault(ticks, i, :device_misses_pulse) {
+        lines.device.add("{boot} {device_time} pulse {i}\n")
+      }
     }
 
     if ticks.get(i) is some(tick) {
-      if not tick.has(:missing_reading) {
-        lines.bench.add("{i * tick_us} {(i + 1) * tick_us} {tick.current}\n")
+      if not tick.extends_reading { reading_start = i * tick_us }
+      if tick.is_measured() and ticks.get(i + 1)?.extends_reading != true {
+        lines.bench.add("{reading_start} {(i + 1) * tick_us} {tick.current}\n")
       }
 
       if tick.has(:restart) {
@@ -43,18 +93,27 @@ fn write_lines(ticks: [Tick]) -> List<Lines> {
         if verb == "begin" { running.add(activity) }
         lines.device.add("{boot} {device_time} {verb} {activity.name}\n")
       }
+
+      device_time += tick.pace
     }
 
-    device_time += 11
     all.push(lines)
   }
 
   all
 }
 
-fn run_worker(ticks: [Tick], delay_ticks: Int, capacity: Int) -> Status {
-  var state =
-    Session(Settings { wait: 300us, report_interval: 1s, capacity, costly: 150, max_drift: 10 })
+// The wait that markers need on top of their delay. That the bench missed a pulse only shows two
+// pulses later.
+fn ticks_to_settle(ticks: [Tick]) -> Int {
+  longest = windows(ticks).map(((first, last)) => last - first).max() else 0
+  has_misses = ticks.any(tick => tick.has(:bench_misses_pulse))
+  longest_reading + if has_misses { 2 * longest } else { longest }
+}
+
+fn run_worker(ticks: [Tick], delay_ticks: Int, wait_ticks: Int, capacity: Int = 1000) -> Status {
+  wait = 1us * (wait_ticks * tick_us)
+  var state = Session(Settings { wait, report_interval: 1s, capacity, costly: 150, max_drift: 10 })
   all = write_lines(ticks)
   for i in 0..all.size + delay_ticks {
     if all.get(i) is some(lines) { state.readings.receive(:bytes(lines.bench.bytes)) }
@@ -69,16 +128,22 @@ fn run_worker(ticks: [Tick], delay_ticks: Int, capacity: Int) -> Status {
 // The charges by payer's name, and the costs of the runs that belong in each average.
 data Truth { charges: Map<Text, Int> = Map(), costs: Map<Activity, List<Int>> = Map() }
 
-fn is_placeable(ticks: [Tick], i: Int) -> Bool {
-  first = i - i % ticks_per_pulse
-  last = first + ticks_per_pulse
-  last <= ticks.size and not ticks[first..last].any(tick => tick.has(:restart))
+// For each tick, whether the logs say where it lies on both clocks.
+fn placeable(ticks: [Tick]) -> List<Bool> {
+  var is_placed = List.filled(ticks.size, false)
+  for (first, last) in windows(ticks) {
+    is_sound = ticks[first..last].all(tick => 90 <= tick.pace <= 110 and not tick.has(:restart))
+    for i in first..last { is_placed[i] = is_sound }
+  }
+
+  is_placed
 }
 
 fn work_out(ticks: [Tick]) -> Truth {
   var truth = Truth {}, open = Map<Activity, Int>(), spoiled = Set<Activity>()
+  is_placed = placeable(ticks)
   for i, tick in ticks {
-    is_known = is_placeable(ticks, i)
+    is_known = is_placed[i]
     if tick.has(:restart) { open.clear() }
     for activity in tick.toggles {
       if open.swap_remove(activity) is some(cost) {
@@ -91,8 +156,8 @@ fn work_out(ticks: [Tick]) -> Truth {
       }
     }
 
-    if not is_known or tick.has(:missing_reading) { spoiled.extend(open.keys()) }
-    if tick.has(:missing_reading) { continue }
+    if not is_known or not tick.is_measured() { spoiled.extend(open.keys()) }
+    if not tick.is_measured() { continue }
     charge = Int(tick.current) * tick_us
     var payers =
       open.keys().filter(activity => activity is not :turn).map(activity => "{activity.name}")
@@ -121,9 +186,10 @@ test "shares and averages are the true ones, however late the markers are within
   pattern: List<Tick>,
   lateness: u8,
 ) {
-  ticks = pattern + pattern + pattern
+  ticks = steadied(pattern + pattern + pattern)
   truth = work_out(ticks)
-  status = run_worker(ticks, Int(lateness) % 25, 1000)
+  delay = Int(lateness) % 25
+  status = run_worker(ticks, delay, delay + ticks_to_settle(ticks))
   expect status.measured == truth.charges.values().sum()
   expect status.shares.turn == truth.charge("turn") and status.shares.idle == truth.charge("idle")
   expect status.shares.refresh == truth.charge("refresh")
@@ -139,9 +205,11 @@ test "under pressure and with markers too late, the total holds and no bad run i
   pattern: List<Tick>,
   lateness: u8,
 ) {
-  ticks = pattern + pattern + pattern
-  truth = work_out(ticks)
-  status = run_worker(ticks, Int(lateness) % 50, 8)
+  ticks = steadied(pattern + pattern + pattern)
+
+  // A pulse that's too late to pair makes one window of two, whose drifts may then even out.
+  truth = work_out(ticks.map(tick => Tick { ..tick, pace: 100 }))
+  status = run_worker(ticks, Int(lateness) % 50, 30, capacity: 8)
   expect status.shares.total() == truth.charges.values().sum() and status.waiting == 0
   for runs in status.trackers {
     expect runs.average.count <= truth.costs_of(runs.activity).size
