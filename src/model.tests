@@ -8,7 +8,14 @@ const tick_us = 100
 const ticks_per_pulse = 4
 const longest_reading = 3  // in ticks
 
-type Fault = missing_reading | restart | bench_misses_pulse | device_misses_pulse
+type Fault =
+  | missing_reading
+  | damaged_reading
+  | restart
+  | bench_misses_pulse
+  | device_misses_pulse
+  | damaged_pulse   // in the device's log
+  | damaged_toggle  // the tick's first
 
 // How long a tick takes on the device's clock. The two ends are more drift than is allowed.
 type Pace = Int where 89 <= it <= 111
@@ -25,15 +32,21 @@ data Tick {
 
 fn Tick.has(self, fault: Fault) -> Bool { @fault == fault and @fault_dice % 3 == 1 }
 
-fn Tick.is_measured(self) -> Bool { not @has(:missing_reading) }
+fn Tick.is_measured(self) -> Bool { not (@has(:missing_reading) or @has(:damaged_reading)) }
+
+fn Tick.damages_toggle(self, position: Int) -> Bool { position == 0 and @has(:damaged_toggle) }
 
 fn has_fault(ticks: [Tick], i: Int, fault: Fault) -> Bool {
   ticks.get(i) is some(tick) and tick.has(fault)
 }
 
 fn has_shared_pulse(ticks: [Tick], i: Int) -> Bool {
-  misses: [Fault] = [:bench_misses_pulse, :device_misses_pulse]
+  misses: [Fault] = [:bench_misses_pulse, :device_misses_pulse, :damaged_pulse]
   i % ticks_per_pulse == 0 and not misses.any(fault => has_fault(ticks, i, fault))
+}
+
+fn has_damaged_pulse(ticks: [Tick], i: Int) -> Bool {
+  i % ticks_per_pulse == 0 and has_fault(ticks, i, :damaged_pulse)
 }
 
 // The ticks at which each pair of neighboring shared pulses came.
@@ -71,12 +84,15 @@ fn write_lines(ticks: [Tick]) -> List<Lines> {
         lines.bench.add("pulse {i} {i * tick_us}\n")
       }
 
-      if not has_fault(ticks, i, :device_misses_pulse) {
+      if has_damaged_pulse(ticks, i) {
+        lines.device.add("{boot} {device_time} pul\n")
+      } else if not has_fault(ticks, i, :device_misses_pulse) {
         lines.device.add("{boot} {device_time} pulse {i}\n")
       }
     }
 
     if ticks.get(i) is some(tick) {
+      if tick.has(:damaged_reading) { lines.bench.add("{i * tick_us} ? {tick.current}\n") }
       if not tick.extends_reading { reading_start = i * tick_us }
       if tick.is_measured() and ticks.get(i + 1)?.extends_reading != true {
         lines.bench.add("{reading_start} {(i + 1) * tick_us} {tick.current}\n")
@@ -88,10 +104,10 @@ fn write_lines(ticks: [Tick]) -> List<Lines> {
         running.clear()
       }
 
-      for activity in tick.toggles {
-        verb = if running.swap_remove(activity) { "end" } else { "begin" }
-        if verb == "begin" { running.add(activity) }
-        lines.device.add("{boot} {device_time} {verb} {activity.name}\n")
+      for position, activity in tick.toggles {
+        verb = if toggle(edit running, activity) { "begin" } else { "end" }
+        name = if tick.damages_toggle(position) { "?" } else { "{activity.name}" }
+        lines.device.add("{boot} {device_time} {verb} {name}\n")
       }
 
       device_time += tick.pace
@@ -125,57 +141,140 @@ fn run_worker(ticks: [Tick], delay_ticks: Int, wait_ticks: Int, capacity: Int = 
   state.join.finish()
 }
 
-// The charges by payer's name, and the costs of the runs that belong in each average.
-data Truth { charges: Map<Text, Int> = Map(), costs: Map<Activity, List<Int>> = Map() }
+data Truth {
+  drawn: Map<Text, Int> = Map(),            // by payer's name, what each really drew
+  charges: Map<Text, Int> = Map(),          // the same, as far as the logs can tell
+  costs: Map<Activity, List<Int>> = Map(),  // of the runs that belong in each average
+}
+
+// Returns whether the activity is now running.
+fn toggle(edit running: Set<Activity>, activity: Activity) -> Bool {
+  not running.swap_remove(activity) and running.add(activity)
+}
+
+// For each tick, whether the log has a damaged line, or a second begin or end in a row.
+fn visible_damage(ticks: [Tick]) -> List<Bool> {
+  var shows = List<Bool>(), out_of_step = Set<Activity>()
+  for i, tick in ticks {
+    shows.push(has_damaged_pulse(ticks, i))
+    if tick.has(:restart) { out_of_step.clear() }
+    for position, activity in tick.toggles {
+      if tick.damages_toggle(position) {
+        _ = toggle(edit out_of_step, activity)
+        shows[i] = true
+      } else if out_of_step.swap_remove(activity) {
+        shows[i] = true
+      }
+    }
+  }
+
+  shows
+}
 
 // For each tick, whether the logs say where it lies on both clocks.
 fn placeable(ticks: [Tick]) -> List<Bool> {
   var is_placed = List.filled(ticks.size, false)
+  shows_damage = visible_damage(ticks)
   for (first, last) in windows(ticks) {
     is_sound = ticks[first..last].all(tick => 90 <= tick.pace <= 110 and not tick.has(:restart))
+      and not shows_damage[first..last].has(true)
     for i in first..last { is_placed[i] = is_sound }
   }
 
   is_placed
 }
 
+fn payers_of(running: [Activity]) -> List<Text> {
+  names = running.filter(activity => activity is not :turn).map(activity => "{activity.name}")
+  if names.is_empty() {
+    [if running.has(:turn) { "turn" } else { "idle" }]
+  } else {
+    names.sorted()
+  }
+}
+
+// Whether the same ones would pay if the log were wrong about an activity that's in doubt.
+fn are_payers_certain(running: [Activity], doubted: Set<Activity>) -> Bool {
+  doubted.all(activity => {
+    var otherwise = Set.of(running)
+    _ = toggle(edit otherwise, activity)
+    payers_of(otherwise.keys()) == payers_of(running)
+  })
+}
+
+// Sees all that the device does, and also what its log fails to say.
+data Observer {
+  truth: Truth = Truth {},
+  open: Map<Activity, Int> = Map(),  // what each run has cost so far
+  spoiled: Set<Activity> = Set(),
+  doubted: Set<Activity> = Set(),
+  is_last_line_damaged: Bool = false,
+}
+
+fn Observer.see_damage(edit self) {
+  @doubted.extend(Activity.all)
+  @is_last_line_damaged = true
+}
+
+fn Observer.see_restart(edit self) {
+  @open.clear()
+  if not @is_last_line_damaged { @doubted.clear() }
+}
+
+fn Observer.see_toggle(edit self, activity: Activity, is_placed: Bool) {
+  @is_last_line_damaged = false
+  @doubted.swap_remove(activity)
+  if @open.swap_remove(activity) is some(cost) {
+    if is_placed and not @spoiled.has(activity) {
+      @truth.costs.get_or_insert(activity, []).push(cost)
+    }
+  } else {
+    @open[activity] = 0
+    @spoiled.swap_remove(activity)
+    if activity is not :turn and @doubted.any(other => other is not :turn) {
+      @spoiled.add(activity)
+    }
+  }
+}
+
+fn Observer.see_charge(edit self, charge: Int, is_placed: Bool) {
+  running = @open.keys()
+  payers = payers_of(running)
+  is_known = is_placed and are_payers_certain(running, @doubted)
+  for payer in payers {
+    @truth.drawn.get_or_insert(payer, 0) += charge / payers.size
+    @truth.charges.get_or_insert(if is_known { payer } else { "unknown" }, 0) += charge
+      / payers.size
+  }
+
+  for activity in running {
+    @open[activity] += if activity is :turn { charge } else { charge / payers.size }
+  }
+}
+
 fn work_out(ticks: [Tick]) -> Truth {
-  var truth = Truth {}, open = Map<Activity, Int>(), spoiled = Set<Activity>()
+  var observer = Observer {}
   is_placed = placeable(ticks)
   for i, tick in ticks {
-    is_known = is_placed[i]
-    if tick.has(:restart) { open.clear() }
-    for activity in tick.toggles {
-      if open.swap_remove(activity) is some(cost) {
-        if is_known and not spoiled.has(activity) {
-          truth.costs.get_or_insert(activity, []).push(cost)
-        }
-      } else {
-        open[activity] = 0
-        spoiled.swap_remove(activity)
-      }
+    if has_damaged_pulse(ticks, i) {
+      observer.see_damage()
+    } else if i % ticks_per_pulse == 0 and not tick.has(:device_misses_pulse) {
+      observer.is_last_line_damaged = false
     }
 
-    if not is_known or not tick.is_measured() { spoiled.extend(open.keys()) }
-    if not tick.is_measured() { continue }
-    charge = Int(tick.current) * tick_us
-    var payers =
-      open.keys().filter(activity => activity is not :turn).map(activity => "{activity.name}")
-    if payers.is_empty() {
-      payers = [if open.has(:turn) { "turn" } else { "idle" }]
+    if tick.has(:restart) { observer.see_restart() }
+    for position, activity in tick.toggles {
+      observer.see_toggle(activity, is_placed[i])
+      if tick.damages_toggle(position) { observer.see_damage() }
     }
 
-    if not is_known { payers = ["unknown"] }
-    for payer in payers {
-      truth.charges.get_or_insert(payer, 0) += charge / payers.size
-    }
-
-    for activity in open.keys() {
-      open[activity] += if activity is :turn { charge } else { charge / payers.size }
+    if not (is_placed[i] and tick.is_measured()) { observer.spoiled.extend(observer.open.keys()) }
+    if tick.is_measured() {
+      observer.see_charge(Int(tick.current) * tick_us, is_placed[i])
     }
   }
 
-  truth
+  observer.truth
 }
 
 fn Truth.charge(self, payer: Str) -> Int { @charges.get(payer) else 0 }
@@ -214,6 +313,22 @@ test "under pressure and with markers too late, the total holds and no bad run i
   for runs in status.trackers {
     expect runs.average.count <= truth.costs_of(runs.activity).size
   }
+}
+
+// This doesn't depend on any rule about what's unknown.
+test "nobody is charged more than it really drew, however damaged or late the log is" (
+  pattern: List<Tick>,
+  lateness: u8,
+) {
+  // The drift is steady, since any pulse may be too late to pair.
+  discharging =
+    pattern.map(tick => Tick { ..tick, pace: 107, current: i8(Int(tick.current).abs() / 2 + 1) })
+  ticks = steadied(discharging + discharging + discharging)
+  drawn = work_out(ticks).drawn
+  shares = run_worker(ticks, Int(lateness) % 50, 30).shares
+  expect shares.turn <= (drawn.get("turn") else 0) and shares.idle <= (drawn.get("idle") else 0)
+  expect shares.refresh <= (drawn.get("refresh") else 0)
+  expect shares.radio <= (drawn.get("radio") else 0)
 }
 
 // Each moves its clock or its number by a little, which may be backward.
