@@ -1,4 +1,5 @@
 // Compares the worker with a model that knows what the device was really doing at each moment.
+import random
 import ./input { Activity }
 import ./join { Settings }
 import ./reports { Status }
@@ -127,7 +128,11 @@ fn ticks_to_settle(ticks: [Tick]) -> Int {
   longest_reading + if has_misses { 2 * longest } else { longest }
 }
 
-fn run_worker(ticks: [Tick], delay_ticks: Int, wait_ticks: Int, capacity: Int = 1000) -> Status {
+data Costly { start: Int, end: Int, charge: i128, mean: i128 }
+
+data Output { status: Status, costly: List<Costly> }
+
+fn run_worker(ticks: [Tick], delay_ticks: Int, wait_ticks: Int, capacity: Int = 1000) -> Output {
   wait = 1us * (wait_ticks * tick_us)
   var state = Session(Settings { wait, report_interval: 1s, capacity, costly: 150, max_drift: 10 })
   all = write_lines(ticks)
@@ -138,13 +143,35 @@ fn run_worker(ticks: [Tick], delay_ticks: Int, wait_ticks: Int, capacity: Int = 
     _ = state.advance(is_device_quiet: true)
   }
 
-  state.join.finish()
+  status = state.join.finish()
+  costly = state.join.take_reports().filter_map(report => {
+    :costly(turn) = report else return none
+    start = turn.run.until - turn.run.duration
+    Costly { start, end: turn.run.until, charge: turn.run.drawn.total(), mean: turn.mean }
+  })
+
+  Output { status, costly }
 }
 
 data Truth {
   drawn: Map<Text, Int> = Map(),            // by payer's name, what each really drew
   charges: Map<Text, Int> = Map(),          // the same, as far as the logs can tell
   costs: Map<Activity, List<Int>> = Map(),  // of the runs that belong in each average
+  costly: List<Costly> = [],
+}
+
+data OpenRun { start: Int, cost: Int = 0 }
+
+fn Truth.add_run(edit self, activity: Activity, run: OpenRun, end: Int) {
+  earlier = @costs_of(activity)
+  if activity is :turn and earlier.size >= 10 {
+    mean = earlier.sum() / earlier.size
+    if mean > 0 and 2 * run.cost > 3 * mean {
+      @costly.push(Costly { start: run.start, end, charge: run.cost, mean })
+    }
+  }
+
+  @costs.get_or_insert(activity, []).push(run.cost)
 }
 
 // Returns whether the activity is now running.
@@ -205,7 +232,8 @@ fn are_payers_certain(running: [Activity], doubted: Set<Activity>) -> Bool {
 // Sees all that the device does, and also what its log fails to say.
 data Observer {
   truth: Truth = Truth {},
-  open: Map<Activity, Int> = Map(),  // what each run has cost so far
+  now: Int = 0,
+  open: Map<Activity, OpenRun> = Map(),
   spoiled: Set<Activity> = Set(),
   doubted: Set<Activity> = Set(),
   is_last_line_damaged: Bool = false,
@@ -224,12 +252,10 @@ fn Observer.see_restart(edit self) {
 fn Observer.see_toggle(edit self, activity: Activity, is_placed: Bool) {
   @is_last_line_damaged = false
   @doubted.swap_remove(activity)
-  if @open.swap_remove(activity) is some(cost) {
-    if is_placed and not @spoiled.has(activity) {
-      @truth.costs.get_or_insert(activity, []).push(cost)
-    }
+  if @open.swap_remove(activity) is some(run) {
+    if is_placed and not @spoiled.has(activity) { @truth.add_run(activity, run, @now) }
   } else {
-    @open[activity] = 0
+    @open[activity] = OpenRun { start: @now }
     @spoiled.swap_remove(activity)
     if activity is not :turn and @doubted.any(other => other is not :turn) {
       @spoiled.add(activity)
@@ -248,7 +274,7 @@ fn Observer.see_charge(edit self, charge: Int, is_placed: Bool) {
   }
 
   for activity in running {
-    @open[activity] += if activity is :turn { charge } else { charge / payers.size }
+    @open[activity].cost += if activity is :turn { charge } else { charge / payers.size }
   }
 }
 
@@ -256,6 +282,7 @@ fn work_out(ticks: [Tick]) -> Truth {
   var observer = Observer {}
   is_placed = placeable(ticks)
   for i, tick in ticks {
+    observer.now = i * tick_us
     if has_damaged_pulse(ticks, i) {
       observer.see_damage()
     } else if i % ticks_per_pulse == 0 and not tick.has(:device_misses_pulse) {
@@ -281,34 +308,29 @@ fn Truth.charge(self, payer: Str) -> Int { @charges.get(payer) else 0 }
 
 fn Truth.costs_of(self, activity: Activity) -> List<Int> { @costs.get(activity) else [] }
 
-test "shares and averages are the true ones, however late the markers are within the wait" (
-  pattern: List<Tick>,
-  lateness: u8,
-) {
-  ticks = steadied(pattern + pattern + pattern)
+fn expect_exact(pattern: [Tick], lateness: u8) {
+  ticks = steadied(pattern)
   truth = work_out(ticks)
   delay = Int(lateness) % 25
-  status = run_worker(ticks, delay, delay + ticks_to_settle(ticks))
+  Output { status, costly } = run_worker(ticks, delay, delay + ticks_to_settle(ticks))
   expect status.measured == truth.charges.values().sum()
   expect status.shares.turn == truth.charge("turn") and status.shares.idle == truth.charge("idle")
   expect status.shares.refresh == truth.charge("refresh")
   expect status.shares.radio == truth.charge("radio")
   expect status.shares.unknown == truth.charge("unknown")
+  expect costly == truth.costly
   for runs in status.trackers {
     costs = truth.costs_of(runs.activity)
     expect runs.average.count == costs.size and runs.average.total == costs.sum()
   }
 }
 
-test "under pressure and with markers too late, the total holds and no bad run is averaged" (
-  pattern: List<Tick>,
-  lateness: u8,
-) {
-  ticks = steadied(pattern + pattern + pattern)
+fn expect_safe_under_pressure(pattern: [Tick], lateness: u8) {
+  ticks = steadied(pattern)
 
   // A pulse that's too late to pair makes one window of two, whose drifts may then even out.
   truth = work_out(ticks.map(tick => Tick { ..tick, pace: 100 }))
-  status = run_worker(ticks, Int(lateness) % 50, 30, capacity: 8)
+  status = run_worker(ticks, Int(lateness) % 50, 30, capacity: 8).status
   expect status.shares.total() == truth.charges.values().sum() and status.waiting == 0
   for runs in status.trackers {
     expect runs.average.count <= truth.costs_of(runs.activity).size
@@ -316,19 +338,69 @@ test "under pressure and with markers too late, the total holds and no bad run i
 }
 
 // This doesn't depend on any rule about what's unknown.
+fn expect_nobody_overcharged(pattern: [Tick], lateness: u8) {
+  // The battery only discharges. The drift is steady, since any pulse may be too late to pair.
+  ticks = steadied(pattern.map(tick => Tick {
+    ..tick,
+    pace: 107,
+    current: i8(Int(tick.current).abs() / 2 + 1),
+  }))
+
+  drawn = work_out(ticks).drawn
+  shares = run_worker(ticks, Int(lateness) % 50, 30).status.shares
+  expect shares.turn <= (drawn.get("turn") else 0) and shares.idle <= (drawn.get("idle") else 0)
+  expect shares.refresh <= (drawn.get("refresh") else 0)
+  expect shares.radio <= (drawn.get("radio") else 0)
+}
+
+test "shares and averages are the true ones, however late the markers are within the wait" (
+  pattern: List<Tick>,
+  lateness: u8,
+) {
+  expect_exact(pattern + pattern + pattern, lateness)
+}
+
+test "under pressure and with markers too late, the total holds and no bad run is averaged" (
+  pattern: List<Tick>,
+  lateness: u8,
+) {
+  expect_safe_under_pressure(pattern + pattern + pattern, lateness)
+}
+
 test "nobody is charged more than it really drew, however damaged or late the log is" (
   pattern: List<Tick>,
   lateness: u8,
 ) {
-  // The drift is steady, since any pulse may be too late to pair.
-  discharging =
-    pattern.map(tick => Tick { ..tick, pace: 107, current: i8(Int(tick.current).abs() / 2 + 1) })
-  ticks = steadied(discharging + discharging + discharging)
-  drawn = work_out(ticks).drawn
-  shares = run_worker(ticks, Int(lateness) % 50, 30).shares
-  expect shares.turn <= (drawn.get("turn") else 0) and shares.idle <= (drawn.get("idle") else 0)
-  expect shares.refresh <= (drawn.get("refresh") else 0)
-  expect shares.radio <= (drawn.get("radio") else 0)
+  expect_nobody_overcharged(pattern + pattern + pattern, lateness)
+}
+
+// Generated lists are too short and too full of faults to get past the first ten page turns.
+fn long_run(seed: u64) -> List<Tick> {
+  var rng = random.new(seed)
+  List.filled_by(400, _ => Tick {
+    current: i8(rng.between(-10, 100)),
+    extends_reading: rng.chance(0.5),
+    pace: rng.between(89, 111),
+    toggles: rng.sample(Activity.all, rng.below(3)),
+    fault: if rng.chance(0.06) { rng.choice(Fault.all) } else { none },
+    fault_dice: 1,
+  })
+}
+
+test "the same holds over a long run with few faults, and its costly turns are the true ones" (
+  seed: u64,
+  lateness: u8,
+) {
+  ticks = long_run(seed)
+  expect_exact(ticks, lateness)
+  expect_safe_under_pressure(ticks, lateness)
+  expect_nobody_overcharged(ticks, lateness)
+}
+
+test "long runs do have costly turns, unknown charge and runs of every activity" {
+  truth = work_out(steadied(long_run(each(1, 2, 3))))
+  expect not truth.costly.is_empty() and truth.charge("unknown") > 0
+  expect Activity.all.all(activity => truth.costs_of(activity).size > 10)
 }
 
 // Each moves its clock or its number by a little, which may be backward.
