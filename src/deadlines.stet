@@ -14,6 +14,9 @@ pub fn Deadlines.note(edit self, reached: Time, now: MonotonicTime) {
   if reached <= @reached { return }
   @reached = reached
   @pending.push_back(Deadline { due: now + @wait, reached })
+
+  // A busy worker may not take them for a long time, and only the latest that has expired matters.
+  while @pending.get(1) is some(second) and second.due <= now { @pending.pop_front() }
 }
 
 // Returns the bench time before which readings have waited long enough, if that has moved on.
@@ -40,4 +43,15 @@ test "each batch of readings has its own deadline" {
   expect deadlines.take_expired(start + 9s) is none and deadlines.time_left(start + 9s) == 1s
   expect deadlines.take_expired(start + 10s) == 100 and deadlines.time_left(start + 10s) == 2s
   expect deadlines.take_expired(start + 12s) == 200 and deadlines.time_left(start + 12s) == forever
+}
+
+test "deadlines don't pile up while the worker is too busy to take them" {
+  start = Clock.monotonic()
+  var deadlines = Deadlines(10s)
+  for second in 1..=1000 {
+    deadlines.note(second, start + 1s * second)
+    expect deadlines.pending.size <= 11
+  }
+
+  expect deadlines.take_expired(start + 1000s) == 990
 }
