@@ -24,6 +24,8 @@ spec fn Ledger.is_unspoiled(self, activity: Activity) -> Bool {
   @tracker(activity).state is :running(_)
 }
 
+pub spec fn Ledger.doubts(self, activity: Activity) -> Bool { @tracker(activity).is_in_doubt }
+
 pub fn Ledger.add_reading(edit self, reading: Reading) {
   claim identical(@trackers, old @trackers)
   claim every time: Int {
@@ -85,6 +87,25 @@ pub fn Ledger.apply(edit self, event: Event) -> Run? {
   claim (old self).tracker(:turn).is_running() or @shares.turn == old @shares.turn
   claim (old self).tracker(:refresh).is_running() or @shares.refresh == old @shares.refresh
   claim (old self).tracker(:radio).is_running() or @shares.radio == old @shares.radio
+
+  // Nobody is charged for what an activity that's in doubt could have to pay.
+  claim if (old self).doubts(:turn) {
+    @shares.turn == old @shares.turn and @shares.idle == old @shares.idle
+  }
+
+  claim if (old self).doubts(:refresh) or (old self).doubts(:radio) {
+    @shares == Shares { ..old @shares, unknown: @shares.unknown }
+  }
+
+  // Only the activity's own edge, or a restart, ends a doubt.
+  claim every activity: Activity {
+    @doubts(activity) == match event {
+      :doubt(doubted) if doubted == activity => true
+      :edge(:begin(named) | :end(named)) if named == activity => false
+      :restart => false
+      else => (old self).doubts(activity)
+    }
+  }
 
   match event {
     :stretch(from, to) => @settle(from, to)

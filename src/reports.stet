@@ -44,6 +44,17 @@ pub fn status_of(books: Ledger, at: Time, health: Health) -> Status {
 
 // Compares a page turn with the ones before it, so that it can't hide by raising the average.
 pub fn as_costly(run: Run, earlier: Average, threshold: CostlyPercent) -> CostlyTurn? {
+  claim (result is not none)
+    == (earlier.count >= 10
+      and earlier.total >= earlier.count
+      and 100 * sum_of(run.drawn) > threshold * (earlier.total / earlier.count))
+  claim if result is some(turn) {
+    turn.run == run and turn.mean == earlier.total / earlier.count
+  }
+
+  // Rounding never makes an average turn, or a cheaper one, look costly.
+  claim if result is not none { sum_of(run.drawn) * earlier.count > earlier.total }
+
   mean = try earlier.mean()
   if earlier.count < warm_up_turns or mean <= 0 { return none }
   if run.drawn.total() * 100 > mean * threshold { CostlyTurn { run, mean } } else { none }
