@@ -2,10 +2,10 @@
 import ./buffer { Capacity }
 import ./input { BenchLine, Damage, Marker, Pulse, Reading }
 import ./ledger { Ledger }
-import ./pulses { Matcher }
+import ./pulses { Entry, Matcher }
 import ./reports { CostlyPercent, Health, Report, Status }
 import ./shares { sum_of }
-import ./timeline { DriftPercent, Timeline }
+import ./timeline { DriftPercent, Event, Timeline }
 import ./units { Time }
 
 pub type Interval = Duration where it > 0s, "must be more than zero"
@@ -31,6 +31,7 @@ pub type Join {
   early_pulse: Pulse? = none,
   reports: List<Report> = [],
 }
+  claim @timeline.events.is_empty()
 
 pub fn Join.new(settings: Settings) -> Join {
   Join {
@@ -102,17 +103,27 @@ pub fn Join.add_marker(edit self, marker: Marker?) {
 }
 
 fn Join.advance(edit self) {
-  while @matcher.next() is some(entry) { @timeline.add(entry) }
-  @apply_events()
+  while @matcher.next() is some(entry) { @add_entry(entry) }
 }
 
-fn Join.apply_events(edit self) {
-  for event in @timeline.take_events() {
-    earlier = @ledger.tracker(:turn).average
-    if @ledger.apply(event) is some(run)
+// Takes a line of the device's log to the books.
+fn Join.add_entry(edit self, entry: Entry) {
+  @timeline.add(entry)
+  apply_events(edit @ledger, edit @reports, @timeline.take_events(), @settings.costly)
+}
+
+fn apply_events(
+  edit books: Ledger,
+  edit news: List<Report>,
+  events: [Event],
+  costly: CostlyPercent,
+) {
+  for event in events {
+    earlier = books.tracker(:turn).average
+    if books.apply(event) is some(run)
         and event is :edge(:end(:turn))
-        and reports.as_costly(run, earlier, @settings.costly) is some(turn) {
-      @reports.push(:costly(turn))
+        and reports.as_costly(run, earlier, costly) is some(turn) {
+      news.push(:costly(turn))
     }
   }
 }
@@ -138,7 +149,7 @@ pub fn Join.finish(edit self) -> Status {
   claim sum_of(result.shares) == result.measured and result.waiting == 0
 
   @timeline.finish()
-  @apply_events()
+  apply_events(edit @ledger, edit @reports, @timeline.take_events(), @settings.costly)
   @ledger.finish()
   @status()
 }

@@ -30,9 +30,57 @@ pub type Timeline {
   running: Set<Activity> = Set(),
   edge_times: [Time; 3] = [0; 3],  // each activity's last edge in this boot, on the device's clock
   window: Window? = none,
-  events: List<Event> = [],
+  pub readonly events: List<Event> = [],
   pub readonly restarts: Int = 0,
   pub readonly rejected_windows: Int = 0,
+}
+
+// Where the open window starts on the bench's clock, if there is one.
+pub spec fn Timeline.opened_at(self) -> Time? { (try @window).opening.bench }
+
+// The boot of the latest marker.
+pub spec fn Timeline.boot(self) -> Int? { (try @previous).boot }
+
+// Whether an edge of the activity is waiting for the next pulse.
+pub spec fn Timeline.holds(self, activity: Activity) -> Bool {
+  @window is some(window) and any held in window.edges { held.1.activity() == activity }
+}
+
+pub spec fn is_restart(boot: Int?, entry: Entry) -> Bool {
+  boot is some(earlier) and entry is :marker(marker, _) and marker.boot != earlier
+}
+
+pub spec fn is_edge_of(entry: Entry, activity: Activity) -> Bool {
+  entry is :marker(marker, _) and marker.mark is :edge(edge) and edge.activity() == activity
+}
+
+// Stretches that lead from `from` to `to` with no hole, and with an edge between each two.
+pub spec fn are_placed(events: [Event], from: Time, to: Time) -> Bool {
+  events.size % 2 == 1
+    and events[0] is :stretch(first, _)
+    and first == from
+    and events[events.size - 1] is :stretch(_, last)
+    and last == to
+    and every i in 1..events.size {
+      if i % 2 == 1 {
+        events[i] is :edge(_)
+      } else {
+        events[i - 2] is :stretch(_, end) and events[i] is :stretch(start, _) and start == end
+      }
+    }
+}
+
+// No stretch, and unknown time straight after each edge.
+pub spec fn are_unplaced(events: [Event]) -> Bool {
+  every i in 0..events.size {
+    events[i] is not :stretch(_, _)
+      and if events[i] is :edge(_) { i + 1 < events.size and events[i + 1] is :unknown_time }
+  }
+}
+
+// The events of a window that's given up on.
+pub spec fn are_abandoned(events: [Event]) -> Bool {
+  are_unplaced(events) and events.size > 0 and events[0] is :unknown_time
 }
 
 pub fn Timeline.new(max_window: Duration, max_drift: DriftPercent) -> Timeline {
@@ -43,6 +91,44 @@ pub fn Timeline.new(max_window: Duration, max_drift: DriftPercent) -> Timeline {
 pub fn Timeline.take_events(edit self) -> List<Event> { replace(edit @events, []) }
 
 pub fn Timeline.add(edit self, entry: Entry) {
+  proved require @events.is_empty()
+
+  // An open window stays open, is given up on, or is placed whole up to where the next one opens.
+  claim if (old self).opened_at() is some(from) {
+    (@events.is_empty() and @opened_at() == from)
+      or are_abandoned(@events)
+      or (@opened_at() is some(to) and are_placed(@events, from, to))
+  } else {
+    are_unplaced(@events)
+  }
+
+  // No window gets past a damaged line or a change of boot.
+  claim @boot() == if entry is :marker(marker, _) { marker.boot } else { (old self).boot() }
+  claim if entry is :damaged or is_restart((old self).boot(), entry) {
+    ((old self).opened_at() is none or are_abandoned(@events))
+      and every activity: Activity { not @holds(activity) }
+  }
+
+  // Doubt is the last word about a damaged line.
+  claim if entry is :damaged {
+    @events.size >= 3 and every activity: Activity {
+      @events[@events.size - 3 + Int(activity)] == :doubt(activity)
+    }
+  }
+
+  // No restart or edge is made up.
+  claim every event in @events {
+    match event {
+      :restart => is_restart((old self).boot(), entry)
+      :edge(edge) => (old self).holds(edge.activity()) or is_edge_of(entry, edge.activity())
+      else => true
+    }
+  }
+
+  claim every activity: Activity {
+    if @holds(activity) { (old self).holds(activity) or is_edge_of(entry, activity) }
+  }
+
   :marker(marker, bench_time) = entry else return @add_damage()
   @check_clock(marker)
   @follows_damage = false
@@ -54,7 +140,12 @@ pub fn Timeline.add(edit self, entry: Entry) {
 }
 
 // Gives up on the markers that no pulse came after.
-pub fn Timeline.finish(edit self) { @abandon_window() }
+pub fn Timeline.finish(edit self) {
+  proved require @events.is_empty()
+  claim if (old self).opened_at() is none { @events.is_empty() } else { are_abandoned(@events) }
+
+  @abandon_window()
+}
 
 // The line could have been any marker.
 fn Timeline.add_damage(edit self) {
@@ -105,20 +196,40 @@ fn Timeline.add_edge(edit self, at: Time, edge: Edge) {
 
 fn Timeline.add_anchor(edit self, closing: Anchor) {
   if @window is some(window) and clocks_agree(window.opening, closing, @max_drift) {
-    var from = window.opening.bench
-    for (at, edge) in window.edges {
-      to = to_bench_time(at, window.opening, closing)
-      @events.push(:stretch(from, to))
-      @events.push(:edge(edge))
-      from = to
-    }
-
-    @events.push(:stretch(from, closing.bench))
+    @events.append(window.place(closing))
   } else {
     @reject_window()
   }
 
   @window = Window { opening: closing }
+}
+
+fn Window.place(self, closing: Anchor) -> List<Event> {
+  claim are_placed(result, @opening.bench, closing.bench)
+
+  // Each edge comes once, in order, and at its own time.
+  claim result.size == 2 * @edges.size + 1
+  claim every i in 0..result.size {
+    if i % 2 == 1 {
+      result[i] == :edge(@edges[i / 2].1)
+        and result[i - 1] is :stretch(_, to)
+        and to == to_bench_time(@edges[i / 2].0, @opening, closing)
+    }
+  }
+
+  var events = List<Event>(), from = @opening.bench
+  for done, (at, edge) in @edges {
+    invariant events.size == 2 * done
+    invariant are_placed(events + [:stretch(from, closing.bench)], @opening.bench, closing.bench)
+
+    to = to_bench_time(at, @opening, closing)
+    events.push(:stretch(from, to))
+    events.push(:edge(edge))
+    from = to
+  }
+
+  events.push(:stretch(from, closing.bench))
+  events
 }
 
 fn Timeline.reject_window(edit self) {
