@@ -1,11 +1,13 @@
 // Joins the bench's lines with the device's, and says what to report. It uses no ports.
 import ./buffer { Capacity }
-import ./input { BenchLine, Damage, Marker, Pulse, Reading }
+import ./input { Activity, BenchLine, Damage, Marker, Pulse, Reading }
 import ./ledger { Ledger }
 import ./pulses { Entry, Matcher }
 import ./reports { CostlyPercent, Health, Report, Status }
 import ./shares { sum_of }
-import ./timeline { DriftPercent, Event, Timeline }
+import ./timeline {
+  DriftPercent, Event, Timeline, are_abandoned, are_unplaced, is_edge_of, is_restart,
+}
 import ./units { Time }
 
 pub type Interval = Duration where it > 0s, "must be more than zero"
@@ -32,6 +34,16 @@ pub type Join {
   reports: List<Report> = [],
 }
   claim @timeline.events.is_empty()
+
+  // Outside a window, no run is on its way to an average.
+  claim every activity: Activity {
+    if @ledger.is_unspoiled(activity) { @timeline.opened_at() is not none }
+  }
+
+// Whether it's in doubt in the books, with no marker on its way to settle that.
+spec fn Join.doubts(self, activity: Activity) -> Bool {
+  @ledger.doubts(activity) and not @timeline.holds(activity)
+}
 
 pub fn Join.new(settings: Settings) -> Join {
   Join {
@@ -108,8 +120,37 @@ fn Join.advance(edit self) {
 
 // Takes a line of the device's log to the books.
 fn Join.add_entry(edit self, entry: Entry) {
+  spec has_restarted = is_restart((old @timeline).boot(), entry)
+  claim @timeline.boot()
+    == if entry is :marker(marker, _) { marker.boot } else { (old @timeline).boot() }
+
+  // A change of boot or a damaged line adds nothing to an average. Nor does it leave a run, or a
+  // begin that's still to be placed, that could be added later.
+  claim if has_restarted or entry is :damaged {
+    @ledger.shares == old @ledger.shares and every activity: Activity {
+      @ledger.tracker(activity).average == (old @ledger).tracker(activity).average
+        and not @ledger.is_unspoiled(activity)
+        and not @timeline.holds(activity)
+    }
+  }
+
+  // A damaged line puts each activity in doubt, until its own next marker or a change of boot.
+  claim every activity: Activity {
+    if entry is :damaged
+        or ((old self).doubts(activity) and not is_edge_of(entry, activity) and not has_restarted) {
+      @doubts(activity)
+    }
+  }
+
   @timeline.add(entry)
   apply_events(edit @ledger, edit @reports, @timeline.take_events(), @settings.costly)
+}
+
+// Whether none of the events in this range settles a doubt about the activity.
+spec fn keeps_doubt(events: [Event], from: Int, to: Int, activity: Activity) -> Bool {
+  every i in max(from, 0)..min(to, events.size) {
+    events[i] is not :restart and not (events[i] is :edge(edge) and edge.activity() == activity)
+  }
 }
 
 fn apply_events(
@@ -118,7 +159,47 @@ fn apply_events(
   events: [Event],
   costly: CostlyPercent,
 ) {
-  for event in events {
+  claim if are_unplaced(events) { books.shares == old books.shares }
+  claim every activity: Activity {
+    if are_abandoned(events) or (are_unplaced(events) and not (old books).is_unspoiled(activity)) {
+      not books.is_unspoiled(activity)
+        and books.tracker(activity).average == (old books).tracker(activity).average
+    }
+  }
+
+  claim every activity: Activity {
+    if (old books).doubts(activity) and keeps_doubt(events, 0, events.size, activity) {
+      books.doubts(activity)
+    }
+  }
+
+  claim every i, event in events {
+    if event is :doubt(activity) and keeps_doubt(events, i, events.size, activity) {
+      books.doubts(activity)
+    }
+  }
+
+  for done, event in events {
+    invariant every activity: Activity {
+      if are_abandoned(events)
+          or (are_unplaced(events) and not (old books).is_unspoiled(activity)) {
+        books.tracker(activity).average == (old books).tracker(activity).average
+          and if books.is_unspoiled(activity) { events.get(done) is some(:unknown_time) }
+      }
+    }
+
+    invariant every activity: Activity {
+      if (old books).doubts(activity) and keeps_doubt(events, 0, done, activity) {
+        books.doubts(activity)
+      }
+    }
+
+    invariant every i in 0..done {
+      if events[i] is :doubt(activity) and keeps_doubt(events, i, done, activity) {
+        books.doubts(activity)
+      }
+    }
+
     earlier = books.tracker(:turn).average
     if books.apply(event) is some(run)
         and event is :edge(:end(:turn))

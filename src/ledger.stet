@@ -20,7 +20,7 @@ pub fn Ledger.new(capacity: Capacity) -> Ledger { Ledger { buffer: Buffer(capaci
 
 pub fn Ledger.tracker(self, activity: Activity) -> Tracker { @trackers[Int(activity)] }
 
-spec fn Ledger.is_unspoiled(self, activity: Activity) -> Bool {
+pub spec fn Ledger.is_unspoiled(self, activity: Activity) -> Bool {
   @tracker(activity).state is :running(_)
 }
 
