@@ -6,7 +6,7 @@ import ./pulses { Entry, Matcher }
 import ./reports { CostlyPercent, Health, Report, Status }
 import ./shares { sum_of }
 import ./timeline {
-  DriftPercent, Event, Timeline, are_abandoned, are_unplaced, is_edge_of, is_restart,
+  DriftPercent, Event, Timeline, are_abandoned, are_placed, are_unplaced, is_edge_of, is_restart,
 }
 import ./units { Time }
 
@@ -40,6 +40,9 @@ pub type Join {
     if @ledger.is_unspoiled(activity) { @timeline.opened_at() is not none }
   }
 
+  // Each window starts where the runs have got to, so no gap can fall between two of them.
+  claim if @timeline.opened_at() is some(from) { @ledger.can_go_on_from(from) }
+
 // Whether it's in doubt in the books, with no marker on its way to settle that.
 spec fn Join.doubts(self, activity: Activity) -> Bool {
   @ledger.doubts(activity) and not @timeline.holds(activity)
@@ -65,6 +68,14 @@ pub fn Join.add_bench_line(edit self, line: BenchLine) {
       } else {
         0
       }
+
+  // So the books know of exactly the readings that were accepted.
+  claim @ledger.readings
+    == if succeeds and line is :reading(reading) {
+      old @ledger.readings + [reading]
+    } else {
+      old @ledger.readings
+    }
 
   match line {
     :reading(reading) => @add_reading(reading)
@@ -98,6 +109,7 @@ fn Join.release_pulse(edit self) {
 
 pub fn Join.end_bench(edit self) {
   claim @ledger.measured == old @ledger.measured and @reached == old @reached
+  claim @ledger.readings == old @ledger.readings
 
   @release_pulse()
   @matcher.end_bench()
@@ -109,6 +121,7 @@ pub fn Join.wants_markers(self) -> Bool { @matcher.wants_markers() }
 // None stands for a line that couldn't be read.
 pub fn Join.add_marker(edit self, marker: Marker?) {
   claim @ledger.measured == old @ledger.measured and @reached == old @reached
+  claim @ledger.readings == old @ledger.readings
 
   @matcher.add_marker(marker)
   @advance()
@@ -153,12 +166,23 @@ spec fn keeps_doubt(events: [Event], from: Int, to: Int, activity: Activity) -> 
   }
 }
 
+spec fn span_of(events: [Event]) -> (Time, Time)? {
+  :stretch(from, _) = try events.first() else return none
+  :stretch(_, to) = try events.last() else return none
+  (from, to)
+}
+
 fn apply_events(
   edit books: Ledger,
   edit news: List<Report>,
   events: [Event],
   costly: CostlyPercent,
 ) {
+  proved require are_unplaced(events)
+    or (span_of(events) is some((from, to))
+      and are_placed(events, from, to)
+      and books.can_go_on_from(from))
+  claim if span_of(events) is some((_, to)) { books.can_go_on_from(to) }
   claim if are_unplaced(events) { books.shares == old books.shares }
   claim every activity: Activity {
     if are_abandoned(events) or (are_unplaced(events) and not (old books).is_unspoiled(activity)) {
@@ -180,6 +204,11 @@ fn apply_events(
   }
 
   for done, event in events {
+    invariant if events.get(done + done % 2) is some(:stretch(from, _)) {
+      books.can_go_on_from(from)
+    }
+
+    invariant if events.get(done - 1) is some(:stretch(_, to)) { books.can_go_on_from(to) }
     invariant every activity: Activity {
       if are_abandoned(events)
           or (are_unplaced(events) and not (old books).is_unspoiled(activity)) {
@@ -213,6 +242,7 @@ fn apply_events(
 // silent and won't prompt another status, so this reports one.
 pub fn Join.time_out_before(edit self, time: Time) {
   claim @ledger.measured == old @ledger.measured and @reached == old @reached
+  claim @ledger.readings == old @ledger.readings
 
   if @ledger.buffer.is_empty() { return }
   @ledger.give_up_before(time)

@@ -11,10 +11,25 @@ pub type Ledger {
   pub readonly measured: Charge = 0,
   pub readonly shares: Shares = Shares {},
   pub readonly trackers: [Tracker; 3] = [Tracker(:turn), Tracker(:refresh), Tracker(:radio)],
+  pub readonly readings: ProofOnly<List<Reading>> = proof_only([]),  // all that were ever added
 }
   // Every picocoulomb is in exactly one share, or is still waiting.
   claim @measured == sum_of(@shares) + @buffer.charge
   claim every activity: Activity { @trackers[Int(activity)].activity == activity }
+
+  // Neither the buffer nor an unspoiled run has a microsecond that the bench didn't measure.
+  claim every time: Int {
+    if @buffer.covers(time) { was_measured(@readings, time) }
+  }
+  claim every activity: Activity {
+    if @trackers[Int(activity)].state is :running(run) {
+      every time in run.until - run.duration..run.until { was_measured(@readings, time) }
+    }
+  }
+
+spec fn was_measured(readings: [Reading], time: Int) -> Bool {
+  any reading in readings { reading.start <= time < reading.end }
+}
 
 pub fn Ledger.new(capacity: Capacity) -> Ledger { Ledger { buffer: Buffer(capacity) } }
 
@@ -24,9 +39,17 @@ pub spec fn Ledger.is_unspoiled(self, activity: Activity) -> Bool {
   @tracker(activity).state is :running(_)
 }
 
+// Whether a stretch from `time` would leave no hole in any unspoiled run.
+pub spec fn Ledger.can_go_on_from(self, time: Time) -> Bool {
+  every activity: Activity {
+    if @tracker(activity).state is :running(run) { run == Run {} or run.until == time }
+  }
+}
+
 pub spec fn Ledger.doubts(self, activity: Activity) -> Bool { @tracker(activity).is_in_doubt }
 
 pub fn Ledger.add_reading(edit self, reading: Reading) {
+  claim @readings == old @readings + [reading]
   claim identical(@trackers, old @trackers)
   claim every time: Int {
     if @buffer.covers(time) {
@@ -36,6 +59,7 @@ pub fn Ledger.add_reading(edit self, reading: Reading) {
 
   @measured += reading.charge()
   @buffer.add(reading)
+  @readings = proof_only(@readings + [reading])
 }
 
 // Stops waiting for markers about anything before `time`.
@@ -51,6 +75,25 @@ pub fn Ledger.give_up_before(edit self, time: Time) {
 
 // Returns the run that this event ended, if it went into an average.
 pub fn Ledger.apply(edit self, event: Event) -> Run? {
+  proved require if event is :stretch(from, _) { @can_go_on_from(from) }
+  claim @readings == old @readings
+
+  // An unspoiled run spans exactly the stretches since its begin.
+  claim every activity: Activity {
+    if @tracker(activity).state is :running(run) {
+      if event == :edge(:begin(activity)) {
+        run == Run {}
+      } else {
+        (old self).tracker(activity).state is :running(earlier)
+          and if event is :stretch(from, to) {
+            run.until == to and run.duration == earlier.duration + to - from
+          } else {
+            run == earlier
+          }
+      }
+    }
+  }
+
   // An average changes only at the end of a run that's still unspoiled, and then by that run.
   claim every activity: Activity {
     if event == :edge(:end(activity)) and (old self).tracker(activity).state is :running(run) {
@@ -120,6 +163,8 @@ pub fn Ledger.apply(edit self, event: Event) -> Run? {
 }
 
 fn Ledger.settle(edit self, from: Time, to: Time) {
+  proved require @can_go_on_from(from)
+
   running = Running {
     turn: @tracker(:turn).belief(),
     refresh: @tracker(:refresh).belief(),
