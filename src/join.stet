@@ -2,7 +2,7 @@
 import ./buffer { Capacity }
 import ./input { Activity, BenchLine, Damage, Marker, Pulse, Reading }
 import ./ledger { Ledger }
-import ./pulses { Entry, Matcher }
+import ./pulses { Entry, Matcher, line_of }
 import ./reports { CostlyPercent, Health, Report, Status }
 import ./shares { sum_of }
 import ./timeline {
@@ -32,6 +32,7 @@ pub type Join {
   // that reading look missing.
   early_pulse: Pulse? = none,
   reports: List<Report> = [],
+  booked: ProofOnly<List<Marker?>> = proof_only([]),  // the lines that `add_entry` has had
 }
   claim @timeline.events.is_empty()
 
@@ -42,6 +43,9 @@ pub type Join {
 
   // Each window starts where the runs have got to, so no gap can fall between two of them.
   claim if @timeline.opened_at() is some(from) { @ledger.can_go_on_from(from) }
+
+// The device's log so far.
+pub spec fn Join.log(self) -> [Marker?] { @booked + @matcher.held() }
 
 // Whether it's in doubt in the books, with no marker on its way to settle that.
 spec fn Join.doubts(self, activity: Activity) -> Bool {
@@ -77,6 +81,8 @@ pub fn Join.add_bench_line(edit self, line: BenchLine) {
       old @ledger.readings
     }
 
+  claim @log() == (old self).log()
+
   match line {
     :reading(reading) => @add_reading(reading)
     :pulse(pulse) => {
@@ -109,7 +115,7 @@ fn Join.release_pulse(edit self) {
 
 pub fn Join.end_bench(edit self) {
   claim @ledger.measured == old @ledger.measured and @reached == old @reached
-  claim @ledger.readings == old @ledger.readings
+  claim @ledger.readings == old @ledger.readings and @log() == (old self).log()
 
   @release_pulse()
   @matcher.end_bench()
@@ -123,16 +129,27 @@ pub fn Join.add_marker(edit self, marker: Marker?) {
   claim @ledger.measured == old @ledger.measured and @reached == old @reached
   claim @ledger.readings == old @ledger.readings
 
+  // Each line goes to the books once, in order, unless it's still held up behind a pulse.
+  claim @log() == (old self).log() + [marker] and @matcher.is_drained()
+
   @matcher.add_marker(marker)
   @advance()
 }
 
 fn Join.advance(edit self) {
-  while @matcher.next() is some(entry) { @add_entry(entry) }
+  claim @log() == (old self).log() and @matcher.is_drained()
+
+  while @matcher.next() is some(entry) {
+    invariant @log() == (old self).log()
+
+    @add_entry(entry)
+  }
 }
 
 // Takes a line of the device's log to the books.
 fn Join.add_entry(edit self, entry: Entry) {
+  claim @booked == old @booked + [line_of(entry)]
+
   spec has_restarted = is_restart((old @timeline).boot(), entry)
   claim @timeline.boot()
     == if entry is :marker(marker, _) { marker.boot } else { (old @timeline).boot() }
@@ -155,6 +172,7 @@ fn Join.add_entry(edit self, entry: Entry) {
     }
   }
 
+  @booked = proof_only(@booked + [line_of(entry)])
   @timeline.add(entry)
   apply_events(edit @ledger, edit @reports, @timeline.take_events(), @settings.costly)
 }
@@ -242,7 +260,7 @@ fn apply_events(
 // silent and won't prompt another status, so this reports one.
 pub fn Join.time_out_before(edit self, time: Time) {
   claim @ledger.measured == old @ledger.measured and @reached == old @reached
-  claim @ledger.readings == old @ledger.readings
+  claim @ledger.readings == old @ledger.readings and @log() == (old self).log()
 
   if @ledger.buffer.is_empty() { return }
   @ledger.give_up_before(time)

@@ -21,6 +21,22 @@ pub type Matcher {
   pub readonly unmatched: Int = 0,  // the device's pulses that found no partner
 }
 
+// The device's lines that have gone in, and have yet to come out.
+pub spec fn Matcher.held(self) -> [Marker?] { @device.items() }
+
+// Whether no line is held, except from a pulse on.
+pub spec fn Matcher.is_drained(self) -> Bool {
+  if @held().first() is some(first) {
+    first is some(marker) and marker.mark is :pulse(_)
+  } else {
+    true
+  }
+}
+
+pub spec fn line_of(entry: Entry) -> Marker? {
+  if entry is :marker(marker, _) { marker } else { none }
+}
+
 pub fn Matcher.new(wait: Duration) -> Matcher { Matcher { wait: wait.micros() } }
 
 pub fn Matcher.add_bench_pulse(edit self, pulse: Pulse) {
@@ -44,7 +60,11 @@ pub fn Matcher.wants_markers(self) -> Bool {
   not @is_exhausted() and @next_pulse_number() is none and @device.size < max_lookahead
 }
 
-pub fn Matcher.add_marker(edit self, marker: Marker?) { @device.push_back(marker) }
+pub fn Matcher.add_marker(edit self, marker: Marker?) {
+  claim @held() == (old self).held() + [marker]
+
+  @device.push_back(marker)
+}
 
 fn pulse_number(marker: Marker?) -> Int? {
   if (try marker).mark is :pulse(number) { number } else { none }
@@ -57,6 +77,15 @@ fn Matcher.next_pulse_number(self) -> Int? {
 
 // Returns the log's next entry, or none while that's a pulse which the bench may yet see.
 pub fn Matcher.next(edit self) -> Entry? {
+  // No line is lost, changed or moved.
+  claim (old self).held()
+    == if result is some(entry) { [line_of(entry)] + @held() } else { @held() }
+
+  // A pulse is only paired with one of the bench's that has its number.
+  claim if result is some(:marker(marker, some(at))) {
+    marker.mark is :pulse(number) and (old @bench).items().has(Pulse { number, at })
+  }
+
   first = try @device.first()
   var bench_time: Time? = none
   if pulse_number(first) is some(number) {

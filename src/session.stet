@@ -1,7 +1,7 @@
 // Decides which input's line goes into the join next. Markers go first whenever they're wanted, so
 // a recording gives the same answer however its bytes arrive.
 import ./feed { Feed, Warning }
-import ./input
+import ./input { Marker }
 import ./join { Join, Settings }
 
 // Why the session can't go on yet.
@@ -40,6 +40,16 @@ pub fn Session.advance(edit self, is_device_quiet: Bool) -> Need {
 }
 
 fn Session.use_markers(edit self) {
+  // The join is told of each line, even a damaged one.
+  claim after Feed.next<Marker>(_, _) returned some(line) {
+    any Join.add_marker(_, told) returned _ {
+      match line {
+        :parsed(marker) => told == marker
+        :damaged => told is none
+      }
+    }
+  }
+
   while @join.wants_markers() and @markers.next(input.parse_marker) is some(line) {
     @join.add_marker(if line is :parsed(marker) { marker } else { none })
   }
