@@ -22,6 +22,22 @@ pub type Buffer {
   pub readonly merged: Int = 0,  // how many readings were merged into an earlier one
 }
   claim @charge == charge_of(@blocks.items())
+  claim are_in_order(@blocks.items())
+  claim @blocks.size <= @capacity
+
+spec fn are_in_order(blocks: [Block]) -> Bool {
+  every later in 0..blocks.size {
+    every earlier in 0..later { blocks[earlier].end <= blocks[later].start }
+  }
+}
+
+spec fn lie_within(blocks: [Block], from: Int, to: Int) -> Bool {
+  every block in blocks { from <= block.start and block.end <= to }
+}
+
+pub spec fn Buffer.lies_within(self, from: Int, to: Int) -> Bool {
+  lie_within(@blocks.items(), from, to)
+}
 
 spec fn charge_of(blocks: [Block]) -> Int { blocks.sum(block => block.charge) }
 
@@ -42,6 +58,8 @@ pub fn Buffer.is_empty(self) -> Bool {
 
 // Readings have to be added in order of time.
 pub fn Buffer.add(edit self, reading: Reading) {
+  proved require @lies_within(0, reading.start)
+  claim @lies_within(0, reading.end)
   claim @charge == old @charge + reading.current * (reading.end - reading.start)
 
   // Coarsening never passes a missing reading off as measured.
@@ -59,6 +77,11 @@ pub fn Buffer.add(edit self, reading: Reading) {
 // Frees at least a quarter of a full buffer. Merging by length, and not in pairs, keeps the oldest
 // blocks from doubling each time while the newest stay fine.
 fn Buffer.coarsen(edit self) {
+  claim @blocks.size <= @capacity - @capacity / 4
+  claim every to: Int {
+    if (old self).lies_within(0, to) { @lies_within(0, to) }
+  }
+
   claim charge_of(@blocks.items()) == charge_of(old @blocks.items())
   claim every time: Int {
     if @covers(time) { (old self).covers(time) }
@@ -72,20 +95,39 @@ fn Buffer.coarsen(edit self) {
   var coarse = merge(replace(edit @blocks, Deque()).into_list(), grain, crosses_gaps: false)
 
   // A block with a gap loses its charge to unknown time, so that's the last resort.
-  if coarse.size > @capacity - @capacity / 4 { coarse = merge(coarse, grain, crosses_gaps: true) }
+  if coarse.size > @capacity - @capacity / 4 {
+    coarse = merge(coarse, grain, crosses_gaps: true)
+    proof sparse_blocks_span(coarse, grain, coarse.size / 2)
+    prove coarse.size / 2 * grain <= extent
+    prove grain > 0 and grain * @capacity >= 4 * extent
+    prove coarse.size / 2 * 4 <= @capacity
+  }
+
   @merged += old_size - coarse.size
   @blocks = Deque.of(coarse)
 }
 
 // Merges neighbors into blocks that are at most `grain` long.
 fn merge(blocks: [Block], grain: Int, crosses_gaps: Bool) -> List<Block> {
+  proved require are_in_order(blocks)
+  claim are_in_order(result)
+  claim result.is_empty() == blocks.is_empty()
+  claim result.first()?.start == blocks.first()?.start and result.last()?.end == blocks.last()?.end
+  claim if crosses_gaps { are_sparse(result, grain) }
   claim charge_of(result) == charge_of(blocks)
   claim every time: Int {
     if covers(result, time) { covers(blocks, time) }
   }
 
   var coarse = List<Block>()
-  for block in blocks {
+  for done, block in blocks {
+    invariant are_in_order(coarse) and coarse.is_empty() == (done == 0)
+    invariant if done > 0 {
+      coarse[0].start == blocks[0].start and coarse[coarse.size - 1].end == blocks[done - 1].end
+    }
+
+    invariant if crosses_gaps { are_sparse(coarse, grain) }
+
     if coarse.last() is some(last)
         and block.end - last.start <= grain
         and (crosses_gaps or last.end == block.start) {
@@ -96,6 +138,18 @@ fn merge(blocks: [Block], grain: Int, crosses_gaps: Bool) -> List<Block> {
   }
 
   coarse
+}
+
+// Whether any two neighbors span more than `grain`.
+spec fn are_sparse(blocks: [Block], grain: Int) -> Bool {
+  every i in 1..blocks.size { blocks[i].end - blocks[i - 1].start > grain }
+}
+
+proof fn sparse_blocks_span(blocks: [Block], grain: Int, pairs: Int) {
+  require are_in_order(blocks), are_sparse(blocks, grain), 0 <= 2 * pairs <= blocks.size
+  claim if pairs > 0 { blocks[2 * pairs - 1].end - blocks[0].start >= pairs * grain }
+
+  if pairs > 1 { sparse_blocks_span(blocks, grain, pairs - 1) }
 }
 
 fn Block.joined(self, next: Block) -> Block {
@@ -117,6 +171,11 @@ fn Block.split(self, at: Time) -> (Block, Block) {
 
 // Removes the oldest block, or as much of it as is before `time`.
 fn Buffer.pop_before(edit self, time: Time) -> Block? {
+  claim if result is none { @lies_within(time, units.end_of_time) }
+  claim every first: Int, last: Int {
+    if (old self).lies_within(first, last) { @lies_within(first, last) }
+  }
+
   claim every other: Int {
     if @covers(other) { (old self).covers(other) }
   }
@@ -140,6 +199,11 @@ fn Buffer.pop_before(edit self, time: Time) -> Block? {
 // Removes all that was drawn before `time`, and returns its charge.
 pub fn Buffer.remove_before(edit self, time: Time) -> Charge {
   claim result + @charge == old @charge
+  claim @lies_within(time, units.end_of_time)
+  claim every first: Int, last: Int {
+    if (old self).lies_within(first, last) { @lies_within(first, last) }
+  }
+
   claim if time == units.end_of_time { @charge == 0 }
   claim every other: Int {
     if @covers(other) { (old self).covers(other) }
@@ -153,6 +217,10 @@ pub fn Buffer.remove_before(edit self, time: Time) -> Charge {
 
 // Removes all that was drawn before `to`, and tells apart what was drawn since `from`.
 pub fn Buffer.remove_stretch(edit self, from: Time, to: Time) -> Portion {
+  claim every first: Int, last: Int {
+    if (old self).lies_within(first, last) { @lies_within(first, last) }
+  }
+
   claim result.inside + result.unplaced + @charge == old @charge
   claim every time: Int {
     if @covers(time) { (old self).covers(time) }

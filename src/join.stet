@@ -35,6 +35,7 @@ pub type Join {
   booked: ProofOnly<List<Marker?>> = proof_only([]),  // the lines that `add_entry` has had
 }
   claim @timeline.events.is_empty()
+  claim @ledger.buffer.lies_within(0, @reached else 0)
 
   // Outside a window, no run is on its way to an average.
   claim every activity: Activity {
@@ -73,7 +74,12 @@ pub fn Join.add_bench_line(edit self, line: BenchLine) {
         0
       }
 
-  // So the books know of exactly the readings that were accepted.
+  // Nothing waits for longer than the limit, by the bench's clock.
+  claim if succeeds and line is :reading(reading) {
+    @ledger.buffer.lies_within(reading.end - @settings.wait.micros(), reading.end)
+  }
+
+  // The books know of exactly the readings that were accepted.
   claim @ledger.readings
     == if succeeds and line is :reading(reading) {
       old @ledger.readings + [reading]
@@ -201,6 +207,10 @@ fn apply_events(
       and are_placed(events, from, to)
       and books.can_go_on_from(from))
   claim if span_of(events) is some((_, to)) { books.can_go_on_from(to) }
+  claim every first: Int, last: Int {
+    if (old books.buffer).lies_within(first, last) { books.buffer.lies_within(first, last) }
+  }
+
   claim if are_unplaced(events) { books.shares == old books.shares }
   claim every activity: Activity {
     if are_abandoned(events) or (are_unplaced(events) and not (old books).is_unspoiled(activity)) {

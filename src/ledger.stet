@@ -49,6 +49,8 @@ pub spec fn Ledger.can_go_on_from(self, time: Time) -> Bool {
 pub spec fn Ledger.doubts(self, activity: Activity) -> Bool { @tracker(activity).is_in_doubt }
 
 pub fn Ledger.add_reading(edit self, reading: Reading) {
+  proved require @buffer.lies_within(0, reading.start)
+  claim @buffer.lies_within(0, reading.end)
   claim @readings == old @readings + [reading]
   claim identical(@trackers, old @trackers)
   claim every time: Int {
@@ -64,6 +66,11 @@ pub fn Ledger.add_reading(edit self, reading: Reading) {
 
 // Stops waiting for markers about anything before `time`.
 pub fn Ledger.give_up_before(edit self, time: Time) {
+  claim @buffer.lies_within(time, units.end_of_time)
+  claim every first: Int, last: Int {
+    if (old @buffer).lies_within(first, last) { @buffer.lies_within(first, last) }
+  }
+
   claim identical(@trackers, old @trackers)
   claim @shares == Shares { ..old @shares, unknown: @shares.unknown }
   claim every other: Int {
@@ -77,6 +84,9 @@ pub fn Ledger.give_up_before(edit self, time: Time) {
 pub fn Ledger.apply(edit self, event: Event) -> Run? {
   proved require if event is :stretch(from, _) { @can_go_on_from(from) }
   claim @readings == old @readings
+  claim every first: Int, last: Int {
+    if (old @buffer).lies_within(first, last) { @buffer.lies_within(first, last) }
+  }
 
   // An unspoiled run spans exactly the stretches since its begin.
   claim every activity: Activity {
