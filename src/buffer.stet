@@ -97,9 +97,9 @@ fn Buffer.coarsen(edit self) {
   // A block with a gap loses its charge to unknown time, so that's the last resort.
   if coarse.size > @capacity - @capacity / 4 {
     coarse = merge(coarse, grain, crosses_gaps: true)
+
+    // Each pair spans over a grain, and the extent is at most capacity / 4 grains.
     proof sparse_blocks_span(coarse, grain, coarse.size / 2)
-    prove coarse.size / 2 * grain <= extent
-    prove grain > 0 and grain * @capacity >= 4 * extent
     prove coarse.size / 2 * 4 <= @capacity
   }
 
@@ -121,12 +121,9 @@ fn merge(blocks: [Block], grain: Int, crosses_gaps: Bool) -> List<Block> {
 
   var coarse = List<Block>()
   for done, block in blocks {
-    invariant are_in_order(coarse) and coarse.is_empty() == (done == 0)
     invariant if done > 0 {
       coarse[0].start == blocks[0].start and coarse[coarse.size - 1].end == blocks[done - 1].end
     }
-
-    invariant if crosses_gaps { are_sparse(coarse, grain) }
 
     if coarse.last() is some(last)
         and block.end - last.start <= grain

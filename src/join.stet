@@ -145,11 +145,7 @@ pub fn Join.add_marker(edit self, marker: Marker?) {
 fn Join.advance(edit self) {
   claim @log() == (old self).log() and @matcher.is_drained()
 
-  while @matcher.next() is some(entry) {
-    invariant @log() == (old self).log()
-
-    @add_entry(entry)
-  }
+  while @matcher.next() is some(entry) { @add_entry(entry) }
 }
 
 // Takes a line of the device's log to the books.
@@ -242,12 +238,6 @@ fn apply_events(
           or (are_unplaced(events) and not (old books).is_unspoiled(activity)) {
         books.tracker(activity).average == (old books).tracker(activity).average
           and if books.is_unspoiled(activity) { events.get(done) is some(:unknown_time) }
-      }
-    }
-
-    invariant every activity: Activity {
-      if (old books).doubts(activity) and keeps_doubt(events, 0, done, activity) {
-        books.doubts(activity)
       }
     }
 

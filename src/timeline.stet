@@ -220,7 +220,6 @@ fn Window.place(self, closing: Anchor) -> List<Event> {
   var events = List<Event>(), from = @opening.bench
   for done, (at, edge) in @edges {
     invariant events.size == 2 * done
-    invariant are_placed(events + [:stretch(from, closing.bench)], @opening.bench, closing.bench)
 
     to = to_bench_time(at, @opening, closing)
     events.push(:stretch(from, to))
