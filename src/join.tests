@@ -70,3 +70,18 @@ test "a costly page turn is reported, and a costly refresh isn't" {
   expect join.take_reports().map(report => report.lines()).join("")
     == if activity == "turn" { costly } else { "" }
 }
+
+test "a pulse at the very end of a reading is paired as soon as that reading comes" {
+  var join = Join(usual)
+  join.add_lines(one_turn)
+  join.add_lines(["pulse 1 0", "pulse 2 100", "0 100 1"])
+  expect join.ledger.shares == Shares { turn: 80, idle: 20 }
+}
+
+test "three pulse intervals are a long enough wait when the bench misses a pulse" {
+  var join = Join(usual)
+  join.add_lines(one_turn)
+  join.add_lines(["1 700 pulse 3", "pulse 1 0", "0 200 1", "pulse 3 200", "200 300 1"])
+  join.add_lines(["pulse 4 300", "300 400 1"])
+  expect join.ledger.shares == Shares { turn: 80, idle: 120 }
+}

@@ -1,4 +1,5 @@
 // These tests run the real main on a simulated machine.
+import sim
 import unix
 import server/scenarios { CommandResult, run_command, start_command }
 
@@ -141,4 +142,20 @@ test "a signal closes the books, without the line that was being written" with s
     expect process.wait_for_exit(1s) == exit_code
     expect process.stdout() == example_output and process.stderr() == ""
   })
+}
+
+test "each live reading gets its whole wait and no more, whatever the order of the tasks"
+    with scenarios {
+  with_example(() => simulate(only: [], () => {
+    sim.set_max_delay(1ms)  // The usual delays would hide a wait that's 100 ms off.
+    process = start_command("- /dev/reader --wait 5s")
+    process.type_text("0 10 1\n")
+    expect process.wait_for_exit(3s) is none
+    process.type_text("10 20 100\n")
+    expect process.wait_for_exit(4900ms) is none and process.stdout() == ""
+    expect process.wait_for_exit(200ms) is none
+    expect process.stdout().ends_with(" unknown_pc=1010 waiting_pc=0\n")
+    process.close_input()
+    expect process.wait_for_exit(1s) == 0
+  }))
 }
