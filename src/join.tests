@@ -85,3 +85,13 @@ test "three pulse intervals are a long enough wait when the bench misses a pulse
   join.add_lines(["pulse 4 300", "300 400 1"])
   expect join.ledger.shares == Shares { turn: 80, idle: 120 }
 }
+
+test "the health line has each count in its own place" {
+  var join = Join(usual)
+  join.add_lines(["pulse 4 0", "0 10 1", "15 100 1", "pulse 5 100", "100 200 1", "pulse 6 200"])
+  join.add_lines(["1 0 pulse 1", "1 100 pulse 2", "1 200 pulse 3", "1 300 pulse 4"])
+  join.add_lines(["2 0 pulse 5", "2 50 pulse 6"])
+  expect Report.final(join.finish())
+    .lines()
+    .contains(" missing_us=5 merged_readings=0 restarts=1 unmatched_pulses=3 rejected_windows=2\n")
+}

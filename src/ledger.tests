@@ -67,3 +67,14 @@ test "at the end, what's waiting is unknown and what's running is left out" {
   ledger.finish()
   expect ledger.shares == Shares { turn: 20, unknown: 160 } and ledger.tracker(:turn).left_out == 1
 }
+
+test "a run whose end was lost is left out, and the next one starts afresh" {
+  begin = Event.edge(:begin(:radio))
+  ledger = after([begin, :stretch(0, 10), begin, :stretch(10, 15), :edge(:end(:radio))])
+  expect ledger.tracker(:radio).average == Average { count: 1, total: 10 }
+  expect ledger.tracker(:radio).left_out == 1
+}
+
+test "a mean is rounded down, even below zero" {
+  expect Average { count: 2, total: 7 }.mean() == 3 and Average { count: 2, total: -7 }.mean() == -4
+}

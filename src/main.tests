@@ -159,3 +159,23 @@ test "each live reading gets its whole wait and no more, whatever the order of t
     expect process.wait_for_exit(1s) == 0
   }))
 }
+
+test "--max-drift decides which windows are used" with scenarios {
+  (option, idle) = each(("", "0"), (" --max-drift 3", "1000"))
+  files: [(Str, [u8])] = [("readings", "pulse 1 0\n0 1000 1\npulse 2 1000\n")]
+  scenarios.run(main, autostart: false, files: files, () => {
+    result = run_command("readings -{option}", input: "1 0 pulse 1\n1 1030 pulse 2\n")
+    expect result.stdout.contains(" idle_pc={idle} ")
+  })
+}
+
+test "--costly decides which page turns are reported" with scenarios {
+  (option, count) = each(("", 0), (" --costly 119", 1), (" --costly 120", 0))
+  var markers = "1 0 pulse 1\n"
+  for at in 0..=10 { markers.add("1 {at} begin turn\n1 {at + 1} end turn\n") }
+  files: [(Str, [u8])] = [("readings", "pulse 1 0\n0 10 100\n10 11 120\npulse 2 11\n")]
+  scenarios.run(main, autostart: false, files: files, () => {
+    result = run_command("readings -{option}", input: markers + "1 11 pulse 2\n")
+    expect result.exit_code == 0 and result.stdout.count("costly ") == count
+  })
+}

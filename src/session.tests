@@ -96,3 +96,8 @@ test "markers of different activities that change places cost only their own win
   status = final_status(["", swapped, "1 2500 end radio"])
   expect status.shares == Shares { radio: 500, idle: 1500, unknown: 1000 }
 }
+
+test "a pulse between an end and the begin that it overtook changes nothing" {
+  status = final_status(["1 1200 end radio", "1 1100 begin radio", ""])
+  expect status.shares == Shares { unknown: 3000 }
+}
