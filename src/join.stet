@@ -198,6 +198,7 @@ fn apply_events(
   events: [Event],
   costly: CostlyPercent,
 ) {
+  // A placed window takes the runs from its start to its end.
   proved require are_unplaced(events)
     or (span_of(events) is some((from, to))
       and are_placed(events, from, to)
@@ -207,6 +208,7 @@ fn apply_events(
     if (old books.buffer).lies_within(first, last) { books.buffer.lies_within(first, last) }
   }
 
+  // Unplaced edges charge nobody, and no run gets through them to an average.
   claim if are_unplaced(events) { books.shares == old books.shares }
   claim every activity: Activity {
     if are_abandoned(events) or (are_unplaced(events) and not (old books).is_unspoiled(activity)) {
@@ -215,6 +217,7 @@ fn apply_events(
     }
   }
 
+  // A doubt, old or new, stays unless a later event settles it.
   claim every activity: Activity {
     if (old books).doubts(activity) and keeps_doubt(events, 0, events.size, activity) {
       books.doubts(activity)
