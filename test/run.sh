@@ -44,6 +44,19 @@ expect_exit 143 wait $worker
 grep -q '^final .* measured_pc=5000 turn_pc=1000 .* idle_pc=4000 unknown_pc=0 waiting_pc=0$' out
 exec 3>&- 4>&-
 
+# The device writes on time, while 30 s of the bench's lines are held up and then come at once.
+"$PROGRAM" readings markers > out &
+worker=$!
+exec 3> readings 4> markers
+for second in $(seq 0 30); do
+  echo "1 ${second}000000 pulse $second" >&4
+  sleep 0.01
+done
+awk 'BEGIN { for (s = 0; s <= 30; s++) printf "pulse %d %d\n%d %d 1\n", s, s * 1e6, s * 1e6, (s + 1) * 1e6 }' >&3
+exec 3>&- 4>&-
+expect_exit 0 wait $worker
+grep -q '^final .* idle_pc=30000000 unknown_pc=1000000 ' out || { cat out; exit 1; }
+
 # A device that never even opens its pipe holds up neither the bench nor the end of the run.
 "$PROGRAM" readings markers --wait 1s --buffer 100 > out &
 worker=$!
