@@ -179,3 +179,42 @@ test "--costly decides which page turns are reported" with scenarios {
     expect result.exit_code == 0 and result.stdout.count("costly ") == count
   })
 }
+
+// Some seconds of the bench's lines, which come all at once after a pause.
+data Burst { pause_s: u8, seconds: u8, turns_per_second: u8 }
+
+test "a live run uses every marker that came first, however the bench's lines are bunched" (
+  bursts: [Burst; 3],
+) with scenarios {
+  var pieces = List<Text>(), markers = "1 0 pulse 0\n", now = 0, turns = 0
+  for burst in bursts {
+    var piece = ""
+    for _ in 0..burst.seconds {
+      for i in 0..Int(burst.turns_per_second) % 8 {
+        markers.add("1 {now + i} begin turn\n1 {now + i + 1} end turn\n")
+        turns += 1
+      }
+
+      now += 1_000_000
+      piece.add("{now - 1_000_000} {now} 1\npulse {now} {now}\n")
+      markers.add("1 {now} pulse {now}\n")
+    }
+
+    pieces.push(piece)
+  }
+
+  files: [(Str, [u8])] = [("/dev/reader", markers)]
+  scenarios.run(main, autostart: false, files: files, () => {
+    process = start_command("- /dev/reader")
+    process.type_text("pulse 0 0\n")
+    for i, piece in pieces {
+      expect process.wait_for_exit(1ms + 1s * bursts[i].pause_s) is none
+      process.type_text(piece)
+    }
+
+    process.close_input()
+    expect process.wait_for_exit(1s) == 0
+    expect process.stdout().contains("at_us={now} activity=turn count={turns} left_out=0")
+    expect process.stdout().ends_with(" idle_pc={now - turns} unknown_pc=0 waiting_pc=0\n")
+  })
+}
