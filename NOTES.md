@@ -19,7 +19,7 @@ SPEC.md is a short brief, so these were decided here. README.md gives each decis
 6. Memory doesn't grow with the length of the run.
 
 ## Other rules
-- A live reading's wait ends when either the bench's clock or the worker's own has moved on by `--wait`. The worker uses the input that has already arrived before it looks at its own clock. If that clock leaves nothing waiting, a status is printed.
+- A live reading's wait ends when either the bench's clock or the worker's own has moved on by `--wait`. Markers that have already arrived are used before either clock ends a wait, up to 1 MB of them for each chunk of readings. If the worker's clock leaves nothing waiting, a status is printed.
 - In a replay, only the bench's clock ends a reading's wait. If a wanted marker doesn't come for a whole `--wait`, the readings go on without it until markers come again.
 - Nothing is taken to be running when the device's log begins, or after a restart. But a damaged line just before a new boot's first marker may belong to that boot, so its doubt stays.
 - A marker that's lost with no trace only shows at that activity's next one. Earlier windows aren't revised, so their charge stays with the activity or with idle time.

@@ -19,6 +19,7 @@ pub unique type Feed {
   unread: List<u8> = [],
   has_ended: Bool = false,
   pub readonly is_open: Bool = true,  // whether more bytes may come
+  pub readonly bytes_received: Int = 0,
   pub readonly damaged_lines: Int = 0,
   last_damaged_line: Int? = none,
   warnings: List<Warning> = [],
@@ -29,7 +30,10 @@ pub fn Feed.new(source: Str) -> Feed { Feed { source } }
 pub fn Feed.receive(edit self, take delivery: Delivery) {
   @is_open = delivery is :bytes(_)
   match take delivery {
-    :bytes(bytes) => @unread.append(bytes)
+    :bytes(bytes) => {
+      @bytes_received += bytes.size
+      @unread.append(bytes)
+    }
     :end => @has_ended = true
     :stopped => {}
   }

@@ -6,10 +6,14 @@ import ./deadlines { Deadlines }
 import ./feed { Delivery, Feed }
 import ./join { Settings }
 import ./reports { Report }
-import ./session { Session }
+import ./session { Need, Session }
 
 const queued_chunks = 4  // A chunk is at most 64 KB.
 const queued_outputs = 4096
+
+// How much of a live device's log may go ahead of one chunk of readings, so that a flood can't
+// starve the bench. It's well over what the queue and a pipe hold.
+const max_catch_up_bytes = 1 << 20
 
 shared port ReadingQueue = Queue<Delivery> { handle }
 shared port MarkerQueue = Queue<Delivery> { handle }
@@ -119,23 +123,34 @@ fn replay(edit state: Session, wait: Duration) {
 
 // Keeps up with a live bench, and takes the markers as they come.
 fn follow(edit state: Session, wait: Duration) {
-  var is_device_quiet = false, waits = Deadlines(wait)
+  var waits = Deadlines(wait)
   while not tasks.is_canceled() {
-    need = state.advance(is_device_quiet)
+    looked_at = Clock.monotonic()
+    need = catch_up(edit state)
     if state.join.reached is some(reached) { waits.note(reached, Clock.monotonic()) }
     publish(edit state)
     if need is :nothing { return }
-    is_device_quiet = not (state.wants_markers() and receive(edit state.markers, markers))
-    if need is :markers or not is_device_quiet or receive(edit state.readings, readings) {
-      continue
-    }
+    if receive(edit state.readings, readings) { continue }
 
     // Deadlines come last, so that markers aren't called late when it's the worker that's behind.
-    if waits.take_expired(Clock.monotonic()) is some(time) { state.join.time_out_before(time) }
+    if waits.take_expired(looked_at) is some(time) { state.join.time_out_before(time) }
     if state.has_bench_ended and state.join.ledger.buffer.is_empty() { return }
     publish(edit state)
     wait_for_input(state, waits.time_left(Clock.monotonic()))
   }
+}
+
+// Uses the readings in hand, without letting them overtake a marker that has already arrived. One
+// chunk of them can span many waits on the bench's clock.
+fn catch_up(edit state: Session) -> Need {
+  limit = state.markers.bytes_received + max_catch_up_bytes
+  while state.advance(is_device_quiet: false) is :markers
+      and state.markers.bytes_received < limit
+      and receive(edit state.markers, markers) {
+    publish(edit state)
+  }
+
+  state.advance(is_device_quiet: true)
 }
 
 // Returns false if nothing has arrived.
@@ -144,6 +159,7 @@ fn receive(
   from: fn(take queue.Request<Delivery>) -> queue.Response<Delivery>,
 ) -> Bool {
   if not into.is_open { return false }
+  _ = tasks.sleep(0s)  // An empty queue says nothing about the pipe until its pump has had a turn.
   match queue.try_pop(from) {
     :ok(delivery) => into.receive(delivery)
     :done => into.receive(:stopped)

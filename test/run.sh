@@ -65,6 +65,11 @@ expect_exit 0 wait $worker
 grep -q '^final .* measured_pc=1500000 .* unknown_pc=1500000 waiting_pc=0$' out
 grep -q '^health .* merged_readings=[1-9]' out
 
+# Nor does a device that never stops writing.
+printf 'pulse 1 0\n0 10 3\npulse 2 10\n' |
+  expect_exit 0 timeout 20 "$PROGRAM" - /dev/zero --wait 100ms > out
+grep -q '^final .* measured_pc=30 .* unknown_pc=30 ' out
+
 # A signal is noticed even when the bench never pauses.
 awk 'BEGIN { for (t = 0; t < 1e9; t++) print t, t + 1, 3 }' > readings &
 "$PROGRAM" readings markers --report-every 100ms > out &
