@@ -101,3 +101,22 @@ test "a pulse between an end and the begin that it overtook changes nothing" {
   status = final_status(["1 1200 end radio", "1 1100 begin radio", ""])
   expect status.shares == Shares { unknown: 3000 }
 }
+
+test "a marker that's written ahead of earlier pulses isn't acted on before its time" {
+  early_begin = final_status(["1 2500 begin radio", "", "", "1 3100 end radio"])
+  expect early_begin.shares == Shares { radio: 100, idle: 900, unknown: 3000 }
+  early_end = final_status(["1 100 begin radio\n1 2500 end radio", "", "", ""])
+  expect early_end.shares == Shares { idle: 1000, unknown: 3000 }
+  expect early_end.health.rejected_windows == 3
+}
+
+test "an end that overtook three markers doesn't leave its activity charged" {
+  overtaken = "1 1100 begin radio\n1 1200 end radio\n1 1300 begin radio"
+  status = final_status(["", "1 1400 end radio\n{overtaken}", "", ""])
+  expect status.shares == Shares { idle: 1000, unknown: 3000 }
+}
+
+test "a marker's time that's garbled far into the future doesn't spoil the rest of the run" {
+  status = final_status(["1 99999100 begin radio\n1 200 end radio", "1 1100 begin radio", ""])
+  expect status.shares == Shares { radio: 1900, unknown: 1100 }
+}
