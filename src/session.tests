@@ -120,3 +120,51 @@ test "a marker's time that's garbled far into the future doesn't spoil the rest 
   status = final_status(["1 99999100 begin radio\n1 200 end radio", "1 1100 begin radio", ""])
   expect status.shares == Shares { radio: 1900, unknown: 1100 }
 }
+
+type Gap = Int where 1 <= it <= 800
+type Lead = Int where 0 <= it <= 3000
+
+// A begin or an end that comes `gap` us after the last, and is written `lead` us too early.
+data Toggle { activity: input.Activity, gap: Gap, lead: Lead? }
+
+// What the activities that were really running would pay for 1 uA.
+fn true_shares(running: Set<input.Activity>, duration: Int) -> Shares {
+  (turn, refresh, radio) = (running.has(:turn), running.has(:refresh), running.has(:radio))
+  shares.divide(duration, shares.Running { turn, refresh, radio })
+}
+
+test "however early markers are written, nobody pays for more than it drew in any window" (
+  toggles: List<Toggle>,
+) {
+  var log = List<(Int, Text)>(), happenings = List<(Int, input.Activity)>(), now = 0
+  for toggle in toggles {
+    now += toggle.gap
+    count = happenings.count(((_, activity)) => activity == toggle.activity)
+    line = "1 {now} {if count % 2 == 0 { "begin" } else { "end" }} {toggle.activity.name}\n"
+    log.push((now - (toggle.lead else 0), line))
+    happenings.push((now, toggle.activity))
+  }
+
+  end = (now + 2000).round_up(1000)
+  for at in 0..=end by 1000 { log.push((at, "1 {at} pulse {at}\n")) }
+  var session =
+    Session(Settings { wait: 1s, report_interval: 1s, capacity: 8, costly: 150, max_drift: 2 })
+  session.markers.receive(:bytes(log.sorted_by(line => line.0).map(line => line.1).join("").bytes))
+  session.readings.receive(:bytes("pulse 0 0\n".bytes))
+
+  var running = Set<input.Activity>(), from = 0
+  for to in 1000..=end by 1000 {
+    var most = session.join.ledger.shares
+    for (at, activity) in happenings.filter(((at, _)) => to - 1000 < at <= to) {
+      most = most.plus(true_shares(running, at - replace(edit from, at)))
+      if not running.swap_remove(activity) { running.add(activity) }
+    }
+
+    most = most.plus(true_shares(running, to - replace(edit from, to)))
+    session.readings.receive(:bytes("{to - 1000} {to} 1\npulse {to} {to}\n".bytes))
+    _ = session.advance(true)
+    paid = session.join.ledger.shares
+    expect paid.turn <= most.turn and paid.idle <= most.idle
+    expect paid.refresh <= most.refresh and paid.radio <= most.radio
+  }
+}
