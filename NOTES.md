@@ -6,7 +6,7 @@ SPEC.md is a short brief, so these were decided here. README.md gives each decis
 - **Who pays when activities overlap?** A refresh and the radio split the charge evenly. A page turn costs all that was drawn while it ran.
 - **What is unusually costly?** More than 150% of the average of the earlier page turns, once there are ten.
 - **How long does a damaged marker cast doubt?** By rule 4, until each activity's next marker or a restart. So if a device never uses its radio, one damaged line makes all later charge unknown, though page turns are still averaged and judged. Should an activity that the log has never named be taken as off instead? Today a device can end the doubt by writing a spare `end radio`, which costs one window.
-- **Can markers overtake each other?** They're taken to be late but in order. One that steps back in time makes the time around it unknown. If it steps back past its own activity's last marker, that activity is also in doubt until its next one.
+- **Can markers overtake each other?** They're taken to be late but in order. After a step back in time, charge is unknown from the last pulse until the first one that has caught up. An activity whose own markers step back is in doubt until they catch up too. A time that's over `--wait` ahead is taken as garbled, and isn't waited for. But a window is settled at its closing pulse, so a marker that's written after that pulse can't mend it: with an `end radio` two pulses late, a run of 0.1 s paid for 1.9 s. Should windows stay open for the whole wait instead?
 - **Can the bench's clock be trusted?** It's taken as the reference. If it jumps back, or a reading's time is garbled far into the future, later readings are refused as overlaps until they pass it.
 - **Energy or charge?** No voltage is measured, so every figure is a charge.
 

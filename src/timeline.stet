@@ -25,10 +25,11 @@ data Window { opening: Anchor, edges: List<(Time, Edge)> = [] }
 pub type Timeline {
   max_window: Int,  // in microseconds
   max_drift: DriftPercent,
-  previous: Marker? = none,
-  follows_damage: Bool = false,  // whether a damaged line has come since `previous`
+  last_boot: Int? = none,
+  follows_damage: Bool = false,  // whether the last line was damaged
   running: Set<Activity> = Set(),
-  edge_times: [Time; 3] = [0; 3],  // each activity's last edge in this boot, on the device's clock
+  latest: Time = 0,                // how far this boot's markers have got, on the device's clock
+  edge_times: [Time; 3] = [0; 3],  // the same for each activity's edges
   window: Window? = none,
   pub readonly events: List<Event> = [],
   pub readonly restarts: Int = 0,
@@ -39,7 +40,7 @@ pub type Timeline {
 pub spec fn Timeline.opened_at(self) -> Time? { (try @window).opening.bench }
 
 // The boot of the latest marker.
-pub spec fn Timeline.boot(self) -> Int? { (try @previous).boot }
+pub spec fn Timeline.boot(self) -> Int? { @last_boot }
 
 // Whether an edge of the activity is waiting for the next pulse.
 pub spec fn Timeline.holds(self, activity: Activity) -> Bool {
@@ -135,7 +136,12 @@ pub fn Timeline.add(edit self, entry: Entry) {
   if marker.mark is :edge(edge) {
     @add_edge(marker.at, edge)
   } else if bench_time is some(bench) {
-    @add_anchor(Anchor { device: marker.at, bench })
+    // A marker that overtook this pulse is already in the books, so a window can't start here.
+    if marker.at < @latest {
+      @rejected_windows += 1
+    } else {
+      @add_anchor(Anchor { device: marker.at, bench })
+    }
   }
 }
 
@@ -159,19 +165,26 @@ fn Timeline.doubt_all(edit self) {
 }
 
 fn Timeline.check_clock(edit self, marker: Marker) {
-  previous = replace(edit @previous, marker) else return
-  if marker.boot != previous.boot {
+  if replace(edit @last_boot, marker.boot) is some(boot) and marker.boot != boot {
     @reject_window()
     @running.clear()
+    @latest = 0
     @edge_times = [0; 3]
     @restarts += 1
     @events.push(:restart)
 
     // The damaged line may have been the new boot's first.
     if @follows_damage { @doubt_all() }
-  } else if marker.at < previous.at or @is_window_too_long(marker.at) {
+  } else if marker.at < @latest or @is_window_too_long(marker.at) {
     @reject_window()
   }
+
+  @latest = @later_of(@latest, marker.at)
+}
+
+// A time that's over a whole wait ahead is taken as garbled, or the log might never catch up.
+fn Timeline.later_of(self, seen: Time, now: Time) -> Time {
+  if seen - now > @max_window { now } else { max(seen, now) }
 }
 
 fn Timeline.is_window_too_long(self, now: Time) -> Bool {
@@ -188,7 +201,9 @@ fn Timeline.add_edge(edit self, at: Time, edge: Edge) {
 
   // If an activity's edges overtook each other, the last to come needn't be the last that happened.
   activity = edge.activity()
-  was_overtaken = at < replace(edit @edge_times[Int(activity)], at)
+  seen = @edge_times[Int(activity)]
+  @edge_times[Int(activity)] = @later_of(seen, at)
+  was_overtaken = at < seen
   if not is_expected or was_overtaken { @reject_window() }
   if edit @window is some(window) { window.edges.push((at, edge)) } else { @add_unplaced(edge) }
   if was_overtaken { @events.push(:doubt(activity)) }
