@@ -94,6 +94,19 @@ test "a replay waits for slow markers, but only so long" with scenarios {
   })
 }
 
+test "a replay gives up on a device that only writes comments" with scenarios {
+  with_example(() => {
+    process = start_command("readings - --wait 5s")
+    for _ in 0..4 {
+      process.type_text("# still here\n")
+      expect process.wait_for_exit(1s) is none
+    }
+
+    expect process.wait_for_exit(1500ms) == 0
+    expect process.stdout().ends_with(" idle_pc=0 unknown_pc=61500000000 waiting_pc=0\n")
+  })
+}
+
 test "a live run takes markers that are late, but within the wait" with scenarios {
   with_example(() => {
     process = start_command("/dev/bench -")
