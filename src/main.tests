@@ -107,6 +107,31 @@ test "a replay gives up on a device that only writes comments" with scenarios {
   })
 }
 
+table Chatter     | written: Str {
+  silence         | ""
+  blank           | "\n"
+  comment         | "# still here\n"
+  unfinished_line | " "
+  marker          | "1 0 pulse 0\n"
+}
+
+test "a replay goes on one wait after the last marker, whatever else the device writes" (
+  seconds: List<Chatter>,
+) with scenarios {
+  with_example(() => {
+    process = start_command("readings - --wait 3500ms")
+    var since_marker = 0s
+    for chatter in seconds + List.filled(4, Chatter.silence) {
+      process.type_text(chatter.written)
+      since_marker = if chatter is :marker { 1s } else { since_marker + 1s }
+      if since_marker > 3500ms { break }
+      expect process.wait_for_exit(1s) is none
+    }
+
+    expect process.wait_for_exit(1s) == 0
+  })
+}
+
 test "a live run takes markers that are late, but within the wait" with scenarios {
   with_example(() => {
     process = start_command("/dev/bench -")
