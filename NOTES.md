@@ -20,7 +20,7 @@ SPEC.md is a short brief, so these were decided here. README.md gives each decis
 
 ## Other rules
 - A live reading's wait ends when either the bench's clock or the worker's own has moved on by `--wait`. Markers that have already arrived are used before either clock ends a wait, up to 1 MB of them for each chunk of readings. If the worker's clock leaves nothing waiting, a status is printed.
-- In a replay, only the bench's clock ends a reading's wait. If a wanted marker doesn't come for a whole `--wait`, the readings go on without it until markers come again.
+- In a replay, only the bench's clock ends a reading's wait. If a wanted marker doesn't come for a whole `--wait`, the readings go on without it until markers come again. A damaged line counts as a marker here, and a comment doesn't. But bytes that have already arrived are always read first, so an endless flood such as /dev/zero holds up a replay.
 - Nothing is taken to be running when the device's log begins, or after a restart. But a damaged line just before a new boot's first marker may belong to that boot, so its doubt stays.
 - A marker that's lost with no trace only shows at that activity's next one. Earlier windows aren't revised, so their charge stays with the activity or with idle time.
 - A run that's cut by a restart, or is still going at the end, counts as left out. So does an end with no begin.

@@ -11,6 +11,7 @@ pub unique type Session {
   pub join: Join,
   pub readings: Feed = Feed("readings"),
   pub markers: Feed = Feed("markers"),
+  pub readonly markers_used: Int = 0,  // including damaged ones
   pub readonly has_bench_ended: Bool = false,
 }
 
@@ -52,6 +53,7 @@ fn Session.use_markers(edit self) {
 
   while @join.wants_markers() and @markers.next(input.parse_marker) is some(line) {
     @join.add_marker(if line is :parsed(marker) { marker } else { none })
+    @markers_used += 1
   }
 }
 

@@ -101,13 +101,18 @@ fn join_inputs(job: Job) -> Int {
 
 // Pauses the readings whenever a marker is wanted, unless the device has let a whole wait go by.
 fn replay(edit state: Session, wait: Duration) {
-  var is_device_quiet = false
+  var is_device_quiet = false, markers_used = 0, due = Clock.monotonic() + wait
   while not tasks.is_canceled() {
     need = state.advance(is_device_quiet)
     publish(edit state)
     match need {
       :markers => {
-        _ = tasks.limit_waits(wait, () => queue.wait_for_item(markers))
+        // Only a marker starts the wait again, since a logger may write comments forever.
+        if replace(edit markers_used, state.markers_used) < state.markers_used {
+          due = Clock.monotonic() + wait
+        }
+
+        _ = tasks.limit_waits(due - Clock.monotonic(), () => queue.wait_for_item(markers))
         is_device_quiet = not receive(edit state.markers, markers)
       }
       :any_input => {
