@@ -16,7 +16,7 @@ pub data Portion {
 }
 
 pub type Buffer {
-  capacity: Capacity,
+  pub readonly capacity: Capacity,
   blocks: Deque<Block> = Deque(),
   pub readonly charge: Charge = 0,
   pub readonly merged: Int = 0,  // how many readings were merged into an earlier one

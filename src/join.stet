@@ -37,6 +37,10 @@ pub type Join {
   claim @timeline.events.is_empty()
   claim @ledger.buffer.lies_within(0, @reached else 0)
 
+  // The limits that it keeps to are the ones that it was given.
+  claim @ledger.buffer.capacity == @settings.capacity
+  claim every method { @settings == old @settings }
+
   // Outside a window, no run is on its way to an average.
   claim every activity: Activity {
     if @ledger.is_unspoiled(activity) { @timeline.opened_at() is not none }
@@ -54,6 +58,8 @@ spec fn Join.doubts(self, activity: Activity) -> Bool {
 }
 
 pub fn Join.new(settings: Settings) -> Join {
+  claim result.settings == settings
+
   Join {
     settings,
     matcher: Matcher(settings.wait),
@@ -287,6 +293,9 @@ pub fn Join.finish(edit self) -> Status {
 }
 
 fn Join.status(self) -> Status {
+  claim result.measured == @ledger.measured and result.shares == @ledger.shares
+  claim identical(result.trackers, @ledger.trackers)
+
   health = Health {
     missing_us: @missing_us,
     merged_readings: @ledger.buffer.merged,

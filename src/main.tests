@@ -256,3 +256,12 @@ test "a live run uses every marker that came first, however the bench's lines ar
     expect process.stdout().ends_with(" idle_pc={now - turns} unknown_pc=0 waiting_pc=0\n")
   })
 }
+
+test "--buffer decides when readings are coarsened" with scenarios {
+  (capacity, merged) = each((9, 0), (8, 6))
+  readings = List.filled_by(9, at => "{at} {at + 1} 1\n").join("")
+  with_example(() => {
+    result = run_command("- empty --buffer {capacity}", input: readings)
+    expect result.stdout.contains(" merged_readings={merged} ")
+  })
+}

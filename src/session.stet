@@ -1,7 +1,7 @@
 // Decides which input's line goes into the join next. Markers go first whenever they're wanted, so
 // a recording gives the same answer however its bytes arrive.
 import ./feed { Feed, Warning }
-import ./input { Marker }
+import ./input { BenchLine, Marker }
 import ./join { Join, Settings }
 
 // Why the session can't go on yet.
@@ -21,6 +21,12 @@ pub fn Session.wants_markers(self) -> Bool { @markers.is_open and @join.wants_ma
 
 // Uses the lines that have arrived. Unless the device is quiet, it stops when it lacks a marker.
 pub fn Session.advance(edit self, is_device_quiet: Bool) -> Need {
+  // The join is told of each line of the bench's that could be read.
+  claim after Feed.next<BenchLine>(_, _) returned some(:parsed(line)) {
+    any Join.add_bench_line(_, told) returned _ { told == line }
+      or any Join.add_bench_line(_, told) failed { told == line }
+  }
+
   loop {
     @use_markers()
     if @wants_markers() and not is_device_quiet { return :markers }
