@@ -218,6 +218,25 @@ test "--costly decides which page turns are reported" with scenarios {
   })
 }
 
+test "a log that was held back gets a moment to come, and no more" with scenarios {
+  (delay, unknown) = each((50ms, 1), (200ms, 17))
+  var readings = "#\n".repeat(20_000)  // These let the device's first lines get ahead.
+  for s in 0..=30 {
+    readings.add("pulse {s} {s}000000\n{s}000000 {s + 1}000000 1\n")
+  }
+
+  pulses = List.filled_by(31, s => "1 {s}000000 pulse {s}\n")
+  files: [(Str, [u8])] = [("/dev/bench", readings)]
+  scenarios.run(main, autostart: false, files: files, () => {
+    process = start_command("/dev/bench -")
+    process.type_text(pulses[..6].join(""))
+    expect process.wait_for_exit(delay) is none
+    process.type_text(pulses[6..].join(""))
+    expect process.wait_for_exit(1s) == 0
+    expect process.stdout().ends_with(" unknown_pc={unknown}000000 waiting_pc=0\n")
+  })
+}
+
 // Some seconds of the bench's lines, which come all at once after a pause.
 data Burst { pause_s: u8, seconds: u8, turns_per_second: u8 }
 

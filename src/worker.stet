@@ -15,6 +15,9 @@ const queued_outputs = 4096
 // starve the bench. It's well over what the queue and a pipe hold.
 const max_catch_up_bytes = 1 << 20
 
+// How long a live device gets to send the rest of a log that the worker had stopped reading.
+const refill_time = 100ms
+
 shared port ReadingQueue = Queue<Delivery> { handle }
 shared port MarkerQueue = Queue<Delivery> { handle }
 shared port OutputQueue = Queue<Text> { handle }
@@ -112,7 +115,7 @@ fn replay(edit state: Session, wait: Duration) {
           due = Clock.monotonic() + wait
         }
 
-        _ = tasks.limit_waits(due - Clock.monotonic(), () => queue.wait_for_item(markers))
+        wait_for_markers(due)
         is_device_quiet = not receive(edit state.markers, markers)
       }
       :any_input => {
@@ -131,8 +134,8 @@ fn follow(edit state: Session, wait: Duration) {
   var waits = Deadlines(wait)
   while not tasks.is_canceled() {
     looked_at = Clock.monotonic()
-    need = catch_up(edit state)
-    if state.join.reached is some(reached) { waits.note(reached, Clock.monotonic()) }
+    need = catch_up(edit state, wait)
+    if state.join.reached is some(reached) { waits.note(reached, looked_at) }
     publish(edit state)
     if need is :nothing { return }
     if receive(edit state.readings, readings) { continue }
@@ -147,12 +150,14 @@ fn follow(edit state: Session, wait: Duration) {
 
 // Uses the readings in hand, without letting them overtake a marker that has already arrived. One
 // chunk of them can span many waits on the bench's clock.
-fn catch_up(edit state: Session) -> Need {
+fn catch_up(edit state: Session, wait: Duration) -> Need {
   limit = state.markers.bytes_received + max_catch_up_bytes
-  while state.advance(is_device_quiet: false) is :markers
-      and state.markers.bytes_received < limit
-      and receive(edit state.markers, markers) {
+  was_log_held_back = not state.wants_markers()
+  due = Clock.monotonic() + min(wait, refill_time)
+  while state.advance(is_device_quiet: false) is :markers and state.markers.bytes_received < limit {
     publish(edit state)
+    if was_log_held_back { wait_for_markers(due) }
+    if not receive(edit state.markers, markers) { break }
   }
 
   state.advance(is_device_quiet: true)
@@ -172,6 +177,10 @@ fn receive(
   }
 
   true
+}
+
+fn wait_for_markers(due: MonotonicTime) {
+  _ = tasks.limit_waits(due - Clock.monotonic(), () => queue.wait_for_item(markers))
 }
 
 fn wait_for_input(state: Session, limit: Duration) {

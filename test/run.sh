@@ -52,19 +52,8 @@ for second in $(seq 0 30); do
   echo "1 ${second}000000 pulse $second" >&4
   sleep 0.01
 done
-burst() { awk 'BEGIN { for (s = 0; s <= 30; s++) printf "pulse %d %d\n%d %d 1\n", s, s * 1e6, s * 1e6, (s + 1) * 1e6 }'; }
-burst >&3
+awk 'BEGIN { for (s = 0; s <= 30; s++) printf "pulse %d %d\n%d %d 1\n", s, s * 1e6, s * 1e6, (s + 1) * 1e6 }' >&3
 exec 3>&- 4>&-
-expect_exit 0 wait $worker
-grep -q '^final .* idle_pc=30000000 unknown_pc=1000000 ' out || { cat out; exit 1; }
-
-# The same, but the device's log has backed up into a relay, which takes a moment to send the rest.
-"$PROGRAM" readings markers > out &
-worker=$!
-pulses() { seq "$1" "$2" | sed 's/.*/1 &000000 pulse &/'; }
-{ pulses 0 5; yes "# $(seq -s ' ' 100)" | head -n 2500; sleep 0.01; pulses 6 30; } > markers &
-sleep 0.5
-burst > readings
 expect_exit 0 wait $worker
 grep -q '^final .* idle_pc=30000000 unknown_pc=1000000 ' out || { cat out; exit 1; }
 
