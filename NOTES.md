@@ -5,29 +5,33 @@ SPEC.md is a short brief, so these were decided here. README.md gives each decis
 - **What do benches and devices write?** The brief has no format. Both write lines of text, and the bench numbers the pulses.
 - **Who pays when activities overlap?** A refresh and the radio split the charge evenly. A page turn costs all that was drawn while it ran.
 - **What is unusually costly?** More than 150% of the average of the earlier page turns, once there are ten.
-- **How long does a damaged marker cast doubt?** By rule 4, until each activity's next marker or a restart. So if a device never uses its radio, one damaged line makes all later charge unknown, though page turns are still averaged and judged. Should an activity that the log has never named be taken as off instead? Today a device can end the doubt by writing a spare `end radio`, which costs one window.
+- **How long does a damaged marker cast doubt?** By rule 4, until each activity's next marker or a restart. So if a device never uses its radio, one damaged line makes all later charge unknown and leaves every refresh out, though page turns are still averaged and judged. A byte-order mark, or a line such as `begin backlight`, is enough. Should an activity that the log has never named be taken as off instead? Today a device can end the doubt by writing a spare `end radio`, which costs one window.
 - **Can markers overtake each other?** They're taken to be late but in order. After a step back in time, charge is unknown from the last pulse until the first one that has caught up. An activity whose own markers step back is in doubt until they catch up too. A time that's over `--wait` ahead is taken as garbled, and isn't waited for. But a window is settled at its closing pulse, so a marker that's written after that pulse can't mend it: with an `end radio` two pulses late, a run of 0.1 s paid for 1.9 s. Should windows stay open for the whole wait instead?
-- **Can the bench's clock be trusted?** It's taken as the reference. If it jumps back, or a reading's time is garbled far into the future, later readings are refused as overlaps until they pass it.
+- **Can the bench's clock be trusted?** It's taken as the reference. If it jumps back, or a reading's time is garbled far into the future, later readings are refused as overlaps until they pass it. A garbled end also counts in full: one with three extra zeros made a 100 s run measure 60 times its charge. Is there a longest reading, and a longest gap, beyond which a line should be refused?
+- **Can a device lose lines with no trace?** It's taken not to. A lost marker only shows at that activity's next one, and earlier windows aren't revised. With one `end radio` lost, the radio paid for 98 s of 100, and a refresh was averaged at half its cost. Should that charge move to unknown then, so that running totals can fall? And should a pulse that's missing from the log cast doubt, as a damaged line does? Today it's taken as a missed pulse, so two page turns with the lines between them lost are averaged as one.
+- **What's running when the log begins?** Nothing is taken to be, so a radio that was already on is charged to idle time until its `end`. The same goes after a garbled boot number, which looks like a restart. Should a log begin in doubt instead?
+- **Can pulse numbers be garbled?** One is passed over. But after two in a row that are too high, on either side, all charge is unknown until the numbers catch up, and the exit code is still 0. If they're the device's, its log isn't read meanwhile. It looks just like a long outage. Is there a largest jump?
+- **Should coarsened runs be averaged?** They are, though a block's charge is spread evenly over it. That matters once a block is about as long as a run: with `--buffer 8`, a 50 ms page turn was averaged at 12% of its cost. The defaults give blocks of 0.2 ms. Should such a run be left out?
 - **Energy or charge?** No voltage is measured, so every figure is a charge.
 
 ## Rules that must always hold
 1. The charge of the activities, idle time and unknown time adds up exactly to what was measured.
 2. Coarsening never changes the total.
 3. An activity that spans missing readings or a device restart is never in an average.
-4. Charge is only blamed on an activity that was running at the time, by the bench's clock. If the worker can't tell, the charge is unknown.
+4. Charge is only blamed on an activity that was running at the time, by the bench's clock. If the worker can't tell, the charge is unknown. The open questions give the inputs that can still mislead it.
 5. On a live bench, no reading waits for markers longer than the limit, and a device that goes silent holds up the readings only once, for at most 100 ms.
 6. Memory doesn't grow with the length of the run.
 
 ## Other rules
 - A live reading's wait ends when either the bench's clock or the worker's own has moved on by `--wait`. Markers that have already arrived are used before either clock ends a wait, up to 1 MB of them for each chunk of readings. While the device's log is two pulses ahead of the bench, the worker stops reading it. When the bench catches up, its readings pause for up to 100 ms to let the rest come. If the worker's clock leaves nothing waiting, a status is printed.
 - In a replay, only the bench's clock ends a reading's wait. If a wanted marker doesn't come for a whole `--wait`, the readings go on without it until markers come again. A damaged line counts as a marker here, and a comment doesn't. But bytes that have already arrived are always read first, so an endless flood such as /dev/zero holds up a replay.
-- Nothing is taken to be running when the device's log begins, or after a restart. But a damaged line just before a new boot's first marker may belong to that boot, so its doubt stays.
-- A marker that's lost with no trace only shows at that activity's next one. Earlier windows aren't revised, so their charge stays with the activity or with idle time.
+- Nothing is taken to be running after a restart. But a damaged line just before a new boot's first marker may belong to that boot, so its doubt stays.
 - A run that's cut by a restart, or is still going at the end, counts as left out. So does an end with no begin.
 - A window with over 100,000 begins and ends is unknown.
 - No page turn is costly while the mean is zero or negative, as it is when the battery charges. Costly turns stay in the average.
 - A line of over 4,096 bytes is damaged, and so is a last line with no line ending. Of several damaged lines in a row, only the first is named on standard error, but all are counted.
 - A damaged reading is a missing one, and isn't part of the measured total.
-- Markers past the end of the readings are ignored.
+- Markers after the bench's last pulse change no charge or mean. The log may be read for two pulses past it, and what's read there still counts toward `left_out`, `in_doubt`, `health` and damaged lines.
+- If either input can't be read, the run ends, and the final totals cover what was read.
 - Reports are never dropped. If 4,096 are waiting to be read, the worker stops reading its inputs.
 - After a signal, the final totals have 5 s to print, and then the program ends by that signal.
