@@ -284,3 +284,87 @@ test "--buffer decides when readings are coarsened" with scenarios {
     expect result.stdout.contains(" merged_readings={merged} ")
   })
 }
+
+fn replay(readings: Str, markers: Str, options: Str = "") -> CommandResult {
+  files: [(Str, [u8])] = [("readings", readings), ("markers", markers)]
+  var result = CommandResult {}
+  scenarios.run(main, autostart: false, files: files, () => {
+    result = run_command("readings markers {options}")
+  })
+
+  result
+}
+
+fn one_warning(message: Str) -> Text {
+  "page-energy: {message}\npage-energy: damaged lines skipped: 1\n"
+}
+
+const not_a_marker = "expected BOOT TIME and then pulse NUMBER, begin ACTIVITY or end ACTIVITY"
+
+test "a log that's joined in mid line gives the clean log's output" with scenarios {
+  readings = """
+    pulse 1 0
+    0 1000000 10
+    pulse 2 1000000
+    1000000 2000000 10
+    pulse 3 2000000
+
+    """
+  markers = """
+    ulse 0
+    1 0 pulse 1
+    1 1000000 pulse 2
+    1 1100000 begin turn
+    1 1200000 begin refresh
+    1 1500000 end refresh
+    1 1600000 end turn
+    1 2000000 pulse 3
+
+    """
+  stdout = """
+    average at_us=2000000 activity=turn count=1 left_out=0 mean_pc=5000000
+    average at_us=2000000 activity=refresh count=1 left_out=0 mean_pc=3000000
+    average at_us=2000000 activity=radio count=0 left_out=0
+    health at_us=2000000 missing_us=0 merged_readings=0 restarts=0 unmatched_pulses=0 rejected_windows=0
+    final at_us=2000000 measured_pc=20000000 turn_pc=2000000 refresh_pc=3000000 radio_pc=0 idle_pc=15000000 unknown_pc=0 waiting_pc=0
+
+    """
+  stderr = one_warning("markers line 1: {not_a_marker}")
+  expect replay(readings, markers) == CommandResult { exit_code: 1, stdout, stderr }
+}
+
+test "a damaged line casts doubt on just the activities that any boot has named" with scenarios {
+  readings = """
+    pulse 1 0
+    0 1000000 10
+    pulse 2 1000000
+    1000000 2000000 10
+    pulse 3 2000000
+    2000000 3000000 10
+    pulse 4 3000000
+    3000000 4000000 10
+    pulse 5 4000000
+
+    """
+  markers = """
+    1 0 pulse 1
+    1 200000 begin radio
+    1 400000 end radio
+    1 1000000 pulse 2
+    2 2000000 pulse 3
+    junk
+    2 3000000 pulse 4
+    2 4000000 pulse 5
+
+    """
+  stdout = """
+    average at_us=4000000 activity=turn count=0 left_out=0
+    average at_us=4000000 activity=refresh count=0 left_out=0
+    average at_us=4000000 activity=radio count=1 left_out=0 mean_pc=2000000 in_doubt=1
+    health at_us=4000000 missing_us=0 merged_readings=0 restarts=1 unmatched_pulses=0 rejected_windows=2
+    final at_us=4000000 measured_pc=40000000 turn_pc=0 refresh_pc=0 radio_pc=2000000 idle_pc=8000000 unknown_pc=30000000 waiting_pc=0
+
+    """
+  stderr = one_warning("markers line 6: {not_a_marker}")
+  expect replay(readings, markers) == CommandResult { exit_code: 1, stdout, stderr }
+}
