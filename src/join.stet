@@ -49,6 +49,18 @@ pub type Join {
   // Each window starts where the runs have got to, so no gap can fall between two of them.
   claim if @timeline.opened_at() is some(from) { @ledger.can_go_on_from(from) }
 
+  // An activity that the device has never named is never in doubt.
+  claim every activity: Activity {
+    if @ledger.doubts(activity) { names(@booked, activity) }
+  }
+
+// Whether any of these lines is a sound begin or end of the activity.
+spec fn names(lines: [Marker?], activity: Activity) -> Bool {
+  any line in lines {
+    line is some(marker) and marker.mark is :edge(edge) and edge.activity() == activity
+  }
+}
+
 // The device's log so far.
 pub spec fn Join.log(self) -> [Marker?] { @booked + @matcher.held() }
 

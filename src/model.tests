@@ -235,12 +235,13 @@ data Observer {
   now: Int = 0,
   open: Map<Activity, OpenRun> = Map(),
   spoiled: Set<Activity> = Set(),
+  named: Set<Activity> = Set(),  // by a sound line, in any boot
   doubted: Set<Activity> = Set(),
   is_last_line_damaged: Bool = false,
 }
 
 fn Observer.see_damage(edit self) {
-  @doubted.extend(Activity.all)
+  @doubted.add_all(@named)
   @is_last_line_damaged = true
 }
 
@@ -264,7 +265,8 @@ fn Observer.see_toggle(edit self, activity: Activity, is_placed: Bool) {
 }
 
 fn Observer.see_charge(edit self, charge: Int, is_placed: Bool) {
-  running = @open.keys()
+  // This is the exception to rule 4: others pay for an activity that no sound line has named.
+  running = @open.keys().filter(activity => @named.has(activity))
   payers = payers_of(running)
   is_known = is_placed and are_payers_certain(running, @doubted)
   for payer in payers {
@@ -292,7 +294,11 @@ fn work_out(ticks: [Tick]) -> Truth {
     if tick.has(:restart) { observer.see_restart() }
     for position, activity in tick.toggles {
       observer.see_toggle(activity, is_placed[i])
-      if tick.damages_toggle(position) { observer.see_damage() }
+      if tick.damages_toggle(position) {
+        observer.see_damage()
+      } else {
+        observer.named.add(activity)
+      }
     }
 
     if not (is_placed[i] and tick.is_measured()) { observer.spoiled.extend(observer.open.keys()) }
