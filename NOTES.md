@@ -5,7 +5,6 @@ SPEC.md is a short brief, so these were decided here. README.md gives each decis
 - **What do benches and devices write?** The brief has no format. Both write lines of text, and the bench numbers the pulses.
 - **Who pays when activities overlap?** A refresh and the radio split the charge evenly. A page turn costs all that was drawn while it ran.
 - **What is unusually costly?** More than 150% of the average of the earlier page turns, once there are ten.
-- **How long does a damaged marker cast doubt?** By rule 4, until each activity's next marker or a restart. So if a device never uses its radio, one damaged line makes all later charge unknown and leaves every refresh out, though page turns are still averaged and judged. A byte-order mark, or a line such as `begin backlight`, is enough. Should an activity that the log has never named be taken as off instead? Today a device can end the doubt by writing a spare `end radio`, which costs one window.
 - **Can markers overtake each other?** They're taken to be late but in order. After a step back in time, charge is unknown from the last pulse until the first one that has caught up. An activity whose own markers step back is in doubt until they catch up too. A time that's over `--wait` ahead is taken as garbled, and isn't waited for. But a window is settled at its closing pulse, so a marker that's written after that pulse can't mend it: with an `end radio` two pulses late, a run of 0.1 s paid for 1.9 s. Should windows stay open for the whole wait instead?
 - **Can the bench's clock be trusted?** It's taken as the reference. If it jumps back, or a reading's time is garbled far into the future, later readings are refused as overlaps until they pass it. A garbled end also counts in full: one with three extra zeros made a 100 s run measure 60 times its charge. Is there a longest reading, and a longest gap, beyond which a line should be refused?
 - **Can a device lose lines with no trace?** It's taken not to. A lost marker only shows at that activity's next one, and earlier windows aren't revised. With one `end radio` lost, the radio paid for 98 s of 100, and a refresh was averaged at half its cost. Should that charge move to unknown then, so that running totals can fall? And should a pulse that's missing from the log cast doubt, as a damaged line does? Today it's taken as a missed pulse, so two page turns with the lines between them lost are averaged as one.
@@ -18,7 +17,7 @@ SPEC.md is a short brief, so these were decided here. README.md gives each decis
 1. The charge of the activities, idle time and unknown time adds up exactly to what was measured.
 2. Coarsening never changes the total.
 3. An activity that spans missing readings or a device restart is never in an average.
-4. Charge is only blamed on an activity that was running at the time, by the bench's clock. If the worker can't tell, the charge is unknown. The open questions give the inputs that can still mislead it.
+4. Charge is only blamed on an activity that was running at the time, by the bench's clock. If the worker can't tell, the charge is unknown. The owner's exception is that a damaged line casts no doubt on an activity that no sound marker has named. The open questions give the inputs that can still mislead it.
 5. On a live bench, no reading waits for markers longer than the limit, and a device that goes silent holds up the readings only once, for at most 100 ms.
 6. Memory doesn't grow with the length of the run.
 

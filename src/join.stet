@@ -53,6 +53,7 @@ pub type Join {
   claim every activity: Activity {
     if @ledger.doubts(activity) { names(@booked, activity) }
   }
+  claim every activity: Activity { @timeline.has_named(activity) == names(@booked, activity) }
 
 // Whether any of these lines is a sound begin or end of the activity.
 spec fn names(lines: [Marker?], activity: Activity) -> Bool {
@@ -184,9 +185,9 @@ fn Join.add_entry(edit self, entry: Entry) {
     }
   }
 
-  // A damaged line puts each activity in doubt, until its own next marker or a change of boot.
+  // A damaged line puts each named activity in doubt, until its next marker or a change of boot.
   claim every activity: Activity {
-    if entry is :damaged
+    if (entry is :damaged and names(old @booked, activity))
         or ((old self).doubts(activity) and not is_edge_of(entry, activity) and not has_restarted) {
       @doubts(activity)
     }

@@ -59,9 +59,10 @@ test "an activity whose end may have been damaged isn't charged from then on" {
 }
 
 test "time isn't idle after what may have been a begin, until each activity is heard of again" {
+  name_all = "1 1000 end turn\n1 1000 end refresh\n1 1000 end radio"
   status = final_status([
     "",
-    "1 1100 begin rad",
+    "{name_all}\n1 1100 begin rad",
     "",
     one_refresh,
     "1 4100 end radio",
@@ -71,8 +72,14 @@ test "time isn't idle after what may have been a begin, until each activity is h
   expect status.trackers.map(runs => runs.average.count) == [1, 0, 0]
 }
 
+test "if an activity's very first begin is damaged, others pay for that run" {
+  status = final_status(["1 100 begin rad", "", "", one_refresh, "1 4100 end radio"])
+  expect status.shares == Shares { refresh: 200, idle: 2800, unknown: 2000 }
+  expect status.trackers.map(runs => runs.left_out) == [0, 0, 1]
+}
+
 test "page turns are still averaged while the radio is in doubt" {
-  status = final_status(["garbage", "1 1100 begin turn\n1 1400 end turn"])
+  status = final_status(["1 0 end radio\ngarbage", "1 1100 begin turn\n1 1400 end turn"])
   expect status.shares == Shares { unknown: 2000 }
   expect status.trackers[0].average == Average { count: 1, total: 300 }
 }
@@ -80,7 +87,7 @@ test "page turns are still averaged while the radio is in doubt" {
 test "a restart ends the doubt, unless the damaged line may have come after it" {
   (lines, idle) = each(("garbage\n1 5 pulse 0\n", 10), ("1 5 pulse 0\ngarbage\n", 0))
   var session = with_readings("pulse 1 0\n0 10 1\npulse 2 10\n")
-  session.markers.receive(:bytes("{lines}2 0 pulse 1\n2 10 pulse 2\n".bytes))
+  session.markers.receive(:bytes("1 0 end radio\n{lines}2 0 pulse 1\n2 10 pulse 2\n".bytes))
   _ = session.advance(true)
   expect session.join.finish().shares == Shares { idle, unknown: 10 - idle }
 }

@@ -26,7 +26,8 @@ pub type Timeline {
   max_window: Int,  // in microseconds
   max_drift: DriftPercent,
   last_boot: Int? = none,
-  follows_damage: Bool = false,  // whether the last line was damaged
+  follows_damage: Bool = false,   // whether the last line was damaged
+  named: [Bool; 3] = [false; 3],  // whether each activity has had an edge, in any boot
   running: Set<Activity> = Set(),
   latest: Time = 0,                // how far this boot's markers have got, on the device's clock
   edge_times: [Time; 3] = [0; 3],  // the same for each activity's edges
@@ -41,6 +42,8 @@ pub spec fn Timeline.opened_at(self) -> Time? { (try @window).opening.bench }
 
 // The boot of the latest marker.
 pub spec fn Timeline.boot(self) -> Int? { @last_boot }
+
+pub spec fn Timeline.has_named(self, activity: Activity) -> Bool { @named[Int(activity)] }
 
 // Whether an edge of the activity is waiting for the next pulse.
 pub spec fn Timeline.holds(self, activity: Activity) -> Bool {
@@ -84,6 +87,13 @@ pub spec fn are_abandoned(events: [Event]) -> Bool {
   are_unplaced(events) and events.size > 0 and events[0] is :unknown_time
 }
 
+// Whether there's a doubt about the activity, with only other doubts after it.
+spec fn ends_in_doubt(events: [Event], activity: Activity) -> Bool {
+  any i in 0..events.size {
+    events[i] == :doubt(activity) and every later in i..events.size { events[later] is :doubt(_) }
+  }
+}
+
 pub fn Timeline.new(max_window: Duration, max_drift: DriftPercent) -> Timeline {
   Timeline { max_window: max_window.micros(), max_drift }
 }
@@ -110,18 +120,21 @@ pub fn Timeline.add(edit self, entry: Entry) {
       and every activity: Activity { not @holds(activity) }
   }
 
-  // Doubt is the last word about a damaged line.
-  claim if entry is :damaged {
-    @events.size >= 3 and every activity: Activity {
-      @events[@events.size - 3 + Int(activity)] == :doubt(activity)
-    }
+  claim every activity: Activity {
+    @has_named(activity) == ((old self).has_named(activity) or is_edge_of(entry, activity))
   }
 
-  // No restart or edge is made up.
+  // Doubt about each named activity is the last word about a damaged line.
+  claim every activity: Activity {
+    if entry is :damaged and @has_named(activity) { ends_in_doubt(@events, activity) }
+  }
+
+  // No restart, edge or doubt is made up.
   claim every event in @events {
     match event {
       :restart => is_restart((old self).boot(), entry)
       :edge(edge) => (old self).holds(edge.activity()) or is_edge_of(entry, edge.activity())
+      :doubt(activity) => @has_named(activity)
       else => true
     }
   }
@@ -156,12 +169,23 @@ pub fn Timeline.finish(edit self) {
 // The line could have been any marker.
 fn Timeline.add_damage(edit self) {
   @reject_window()
-  @doubt_all()
+  @doubt_named()
   @follows_damage = true
 }
 
-fn Timeline.doubt_all(edit self) {
-  for activity in Activity.all { @events.push(:doubt(activity)) }
+// The others are taken as off. The device may never use them, and then no edge would end the doubt.
+fn Timeline.doubt_named(edit self) {
+  claim @events.size >= old @events.size and every i, event in @events {
+    if i < old @events.size {
+      event == (old @events)[i]
+    } else {
+      event is :doubt(activity) and @has_named(activity)
+    }
+  }
+
+  for activity in Activity.all {
+    if @named[Int(activity)] { @events.push(:doubt(activity)) }
+  }
 }
 
 fn Timeline.check_clock(edit self, marker: Marker) {
@@ -174,7 +198,7 @@ fn Timeline.check_clock(edit self, marker: Marker) {
     @events.push(:restart)
 
     // The damaged line may have been the new boot's first.
-    if @follows_damage { @doubt_all() }
+    if @follows_damage { @doubt_named() }
   } else if marker.at < @latest or @is_window_too_long(marker.at) {
     @reject_window()
   }
@@ -193,14 +217,16 @@ fn Timeline.is_window_too_long(self, now: Time) -> Bool {
 }
 
 fn Timeline.add_edge(edit self, at: Time, edge: Edge) {
+  activity = edge.activity()
+  @named[Int(activity)] = true
+
   // Two begins or two ends in a row mean that a marker was lost.
   is_expected = match edge {
-    :begin(activity) => @running.add(activity)
-    :end(activity) => @running.swap_remove(activity)
+    :begin(_) => @running.add(activity)
+    :end(_) => @running.swap_remove(activity)
   }
 
   // If an activity's edges overtook each other, the last to come needn't be the last that happened.
-  activity = edge.activity()
   seen = @edge_times[Int(activity)]
   @edge_times[Int(activity)] = @later_of(seen, at)
   was_overtaken = at < seen
