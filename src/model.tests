@@ -17,11 +17,12 @@ type Fault =
   | device_misses_pulse
   | damaged_pulse   // in the device's log
   | damaged_toggle  // the tick's first
+  | lost_end        // a running activity begins again, and its end isn't in the log
 
 // How long a tick takes on the device's clock. The two ends are more drift than is allowed.
 type Pace = Int where 89 <= it <= 111
 
-// A pulse, a restart and then the toggles happen as a tick starts.
+// A pulse, a restart or a lost end, and then the toggles happen as a tick starts.
 data Tick {
   current: i8,
   extends_reading: Bool,
@@ -29,6 +30,7 @@ data Tick {
   toggles: List<Activity>,
   fault: Fault?,
   fault_dice: u8,
+  unended: Activity,  // whose end is lost
 }
 
 fn Tick.has(self, fault: Fault) -> Bool { @fault == fault and @fault_dice % 3 == 1 }
@@ -36,6 +38,8 @@ fn Tick.has(self, fault: Fault) -> Bool { @fault == fault and @fault_dice % 3 ==
 fn Tick.is_measured(self) -> Bool { not (@has(:missing_reading) or @has(:damaged_reading)) }
 
 fn Tick.damages_toggle(self, position: Int) -> Bool { position == 0 and @has(:damaged_toggle) }
+
+fn Tick.loses_end(self, running: [Activity]) -> Bool { @has(:lost_end) and running.has(@unended) }
 
 fn has_fault(ticks: [Tick], i: Int, fault: Fault) -> Bool {
   ticks.get(i) is some(tick) and tick.has(fault)
@@ -105,6 +109,10 @@ fn write_lines(ticks: [Tick]) -> List<Lines> {
         running.clear()
       }
 
+      if tick.loses_end(running.keys()) {
+        lines.device.add("{boot} {device_time} begin {tick.unended.name}\n")
+      }
+
       for position, activity in tick.toggles {
         verb = if toggle(edit running, activity) { "begin" } else { "end" }
         name = if tick.damages_toggle(position) { "?" } else { "{activity.name}" }
@@ -160,7 +168,8 @@ data Truth {
   costly: List<Costly> = [],
 }
 
-data OpenRun { start: Int, cost: Int = 0 }
+// `paid` is what the run has added to its own activity's total.
+data OpenRun { start: Int, cost: Int = 0, paid: Int = 0, has_damaged_line: Bool = false }
 
 fn Truth.add_run(edit self, activity: Activity, run: OpenRun, end: Int) {
   earlier = @costs_of(activity)
@@ -181,11 +190,20 @@ fn toggle(edit running: Set<Activity>, activity: Activity) -> Bool {
 
 // For each tick, whether the log has a damaged line, or a second begin or end in a row.
 fn visible_damage(ticks: [Tick]) -> List<Bool> {
-  var shows = List<Bool>(), out_of_step = Set<Activity>()
+  var shows = List<Bool>(), running = Set<Activity>(), out_of_step = Set<Activity>()
   for i, tick in ticks {
     shows.push(has_damaged_pulse(ticks, i))
-    if tick.has(:restart) { out_of_step.clear() }
+    if tick.has(:restart) {
+      running.clear()
+      out_of_step.clear()
+    }
+
+    if tick.loses_end(running.keys()) and not out_of_step.swap_remove(tick.unended) {
+      shows[i] = true
+    }
+
     for position, activity in tick.toggles {
+      _ = toggle(edit running, activity)
       if tick.damages_toggle(position) {
         _ = toggle(edit out_of_step, activity)
         shows[i] = true
@@ -242,6 +260,7 @@ data Observer {
 
 fn Observer.see_damage(edit self) {
   @doubted.add_all(@named)
+  for _, edit run in @open { run.has_damaged_line = true }
   @is_last_line_damaged = true
 }
 
@@ -264,6 +283,16 @@ fn Observer.see_toggle(edit self, activity: Activity, is_placed: Bool) {
   }
 }
 
+fn Observer.see_second_begin(edit self, activity: Activity, is_placed: Bool) {
+  if @open.swap_remove(activity) is some(run) and not run.has_damaged_line {
+    @truth.charges.get_or_insert(activity.name, 0) -= run.paid
+    @truth.charges.get_or_insert("unknown", 0) += run.paid
+  }
+
+  @see_toggle(activity, is_placed)
+  @named.add(activity)
+}
+
 fn Observer.see_charge(edit self, charge: Int, is_placed: Bool) {
   // This is the exception to rule 4: others pay for an activity that no sound line has named.
   running = @open.keys().filter(activity => @named.has(activity))
@@ -277,6 +306,7 @@ fn Observer.see_charge(edit self, charge: Int, is_placed: Bool) {
 
   for activity in running {
     @open[activity].cost += if activity is :turn { charge } else { charge / payers.size }
+    if is_known and payers.has(activity.name) { @open[activity].paid += charge / payers.size }
   }
 }
 
@@ -292,6 +322,10 @@ fn work_out(ticks: [Tick]) -> Truth {
     }
 
     if tick.has(:restart) { observer.see_restart() }
+    if tick.loses_end(observer.open.keys()) {
+      observer.see_second_begin(tick.unended, is_placed[i])
+    }
+
     for position, activity in tick.toggles {
       observer.see_toggle(activity, is_placed[i])
       if tick.damages_toggle(position) {
@@ -390,6 +424,7 @@ fn long_run(seed: u64) -> List<Tick> {
     toggles: rng.sample(Activity.all, rng.below(3)),
     fault: if rng.chance(0.06) { rng.choice(Fault.all) } else { none },
     fault_dice: 1,
+    unended: Activity.all[rng.below(3)],
   })
 }
 
