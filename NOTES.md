@@ -7,7 +7,7 @@ SPEC.md is a short brief, so these were decided here. README.md gives each decis
 - **What is unusually costly?** More than 150% of the average of the earlier page turns, once there are ten.
 - **Can markers overtake each other?** They're taken to be late but in order. After a step back in time, charge is unknown from the last pulse until the first one that has caught up. An activity whose own markers step back is in doubt until they catch up too. A time that's over `--wait` ahead is taken as garbled, and isn't waited for. But a window is settled at its closing pulse, so a marker that's written after that pulse can't mend it: with an `end radio` two pulses late, a run of 0.1 s paid for 1.9 s. Should windows stay open for the whole wait instead?
 - **Can the bench's clock be trusted?** It's taken as the reference. If it jumps back, or a reading's time is garbled far into the future, later readings are refused as overlaps until they pass it. A garbled end also counts in full: one with three extra zeros made a 100 s run measure 60 times its charge. Is there a longest reading, and a longest gap, beyond which a line should be refused?
-- **Can a device lose lines with no trace?** It's taken not to. A lost marker only shows at that activity's next one, and earlier windows aren't revised. With one `end radio` lost, the radio paid for 98 s of 100, and a refresh was averaged at half its cost. Should that charge move to unknown then, so that running totals can fall? And should a pulse that's missing from the log cast doubt, as a damaged line does? Today it's taken as a missed pulse, so two page turns with the lines between them lost are averaged as one.
+- **Should a pulse that's missing from the log cast doubt,** as a damaged line does? Today it's taken as a missed pulse, so two page turns with the lines between them lost are averaged as one.
 - **What's running when the log begins?** Nothing is taken to be, so a radio that was already on is charged to idle time until its `end`. The same goes after a garbled boot number, which looks like a restart. Should a log begin in doubt instead?
 - **Can pulse numbers be garbled?** One is passed over. But after two in a row that are too high, on either side, all charge is unknown until the numbers catch up, and the exit code is still 0. If they're the device's, its log isn't read meanwhile. It looks just like a long outage. Is there a largest jump?
 - **Should coarsened runs be averaged?** They are, though a block's charge is spread evenly over it. That matters once a block is about as long as a run: with `--buffer 8`, a 50 ms page turn was averaged at 12% of its cost. The defaults give blocks of 0.2 ms. Should such a run be left out?
@@ -29,8 +29,8 @@ SPEC.md is a short brief, so these were decided here. README.md gives each decis
 - A window with over 100,000 begins and ends is unknown.
 - No page turn is costly while the mean is zero or negative, as it is when the battery charges. Costly turns stay in the average.
 - A line of over 4,096 bytes is damaged, and so is a last line with no line ending. Of several damaged lines in a row, only the first is named on standard error, but all are counted.
-- A damaged reading is a missing one, and isn't part of the measured total.
-- Markers after the bench's last pulse change no charge or mean. The log may be read for two pulses past it, and what's read there still counts toward `left_out`, `in_doubt`, `health` and damaged lines.
+- A damaged reading is a missing one, and isn't part of the measured total. It casts no doubt, and doesn't stop a lost end's charge from moving.
+- Markers after the bench's last pulse charge nobody and change no mean. The log may be read for two pulses past it, and what's read there can still show that an end was lost, and counts toward `left_out`, `in_doubt`, `health` and damaged lines.
 - If either input can't be read, the run ends, and the final totals cover what was read.
 - Reports are never dropped. If 4,096 are waiting to be read, the worker stops reading its inputs.
 - After a signal, the final totals have 5 s to print, and then the program ends by that signal.

@@ -227,8 +227,11 @@ fn apply_events(
     if (old books.buffer).lies_within(first, last) { books.buffer.lies_within(first, last) }
   }
 
-  // Unplaced edges charge nobody, and no run gets through them to an average.
-  claim if are_unplaced(events) { books.shares == old books.shares }
+  // Unplaced edges move no charge without a lost end, and no run gets through them to an average.
+  claim if are_unplaced(events) and every event in events { event is not :lost_end(_) } {
+    books.shares == old books.shares
+  }
+
   claim every activity: Activity {
     if are_abandoned(events) or (are_unplaced(events) and not (old books).is_unspoiled(activity)) {
       not books.is_unspoiled(activity)

@@ -95,3 +95,20 @@ test "the health line has each count in its own place" {
     .lines()
     .contains(" missing_us=5 merged_readings=0 restarts=1 unmatched_pulses=3 rejected_windows=2\n")
 }
+
+test "a running total falls when an end turns out to be lost, and each status adds up" {
+  var join = Join(Settings { ..usual, report_interval: 100us })
+  join.add_lines(["1 0 pulse 1", "1 10 begin radio", "1 100 pulse 2"])
+  join.add_lines(["pulse 1 0", "0 100 1", "pulse 2 100", "100 200 1"])
+  join.add_lines(["1 150 begin radio", "200 300 1"])
+  totals = join.take_reports().filter_map(report => {
+    :running(status) = report else return none
+    (status.measured, status.shares, status.waiting)
+  })
+
+  expect totals == [
+    (100, Shares {}, 100),
+    (200, Shares { radio: 90, idle: 10 }, 100),
+    (300, Shares { idle: 10, unknown: 90 }, 200),
+  ]
+}

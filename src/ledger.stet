@@ -1,7 +1,7 @@
 // The books: every reading goes in, waits in the buffer, and comes out as someone's share.
 import ./buffer { Buffer, Capacity }
 import ./input { Activity, Reading }
-import ./shares { Running, Shares, sum_of }
+import ./shares { Running, Shares, share_of, sum_of }
 import ./timeline { Event }
 import ./tracker { Run, Tracker }
 import ./units { Charge, Time }
@@ -10,6 +10,7 @@ pub type Ledger {
   pub readonly buffer: Buffer,
   pub readonly measured: Charge = 0,
   pub readonly shares: Shares = Shares {},
+  shares_at_begin: [Shares; 3] = [Shares {}; 3],  // as they were at each activity's latest begin
   pub readonly trackers: [Tracker; 3] = [Tracker(:turn), Tracker(:refresh), Tracker(:radio)],
   pub readonly readings: ProofOnly<List<Reading>> = proof_only([]),  // all that were ever added
 }
@@ -141,12 +142,41 @@ pub fn Ledger.apply(edit self, event: Event) -> Run? {
   claim (old self).tracker(:refresh).is_running() or @shares.refresh == old @shares.refresh
   claim (old self).tracker(:radio).is_running() or @shares.radio == old @shares.radio
 
+  // A lost end moves all that its run was given to unknown, unless a damaged line may have been
+  // that end. It touches nobody else's charge.
+  claim every activity: Activity {
+    @shares_at_begin[Int(activity)]
+      == if event == :edge(:begin(activity)) {
+        @shares
+      } else {
+        old @shares_at_begin[Int(activity)]
+      }
+  }
+
+  claim if event is :lost_end(lost) {
+    @measured == old @measured
+      and @buffer.charge == old @buffer.charge
+      and @shares.idle == old @shares.idle
+      and every activity: Activity {
+        if activity == lost
+            and (old self).tracker(lost).is_running()
+            and not (old self).doubts(lost) {
+          share_of(@shares, activity) == share_of(@shares_at_begin[Int(activity)], activity)
+        } else {
+          share_of(@shares, activity) == share_of(old @shares, activity)
+        }
+      }
+  }
+
+  claim if event is not (:stretch(_, _) | :lost_end(_)) { @shares == old @shares }
+
   // Nobody is charged for what an activity that's in doubt could have to pay.
   claim if (old self).doubts(:turn) {
     @shares.turn == old @shares.turn and @shares.idle == old @shares.idle
   }
 
-  claim if (old self).doubts(:refresh) or (old self).doubts(:radio) {
+  claim if ((old self).doubts(:refresh) or (old self).doubts(:radio))
+      and event is not :lost_end(_) {
     @shares == Shares { ..old @shares, unknown: @shares.unknown }
   }
 
@@ -162,10 +192,16 @@ pub fn Ledger.apply(edit self, event: Event) -> Run? {
 
   match event {
     :stretch(from, to) => @settle(from, to)
-    :edge(:begin(activity)) => @trackers[Int(activity)].begin()
+    :edge(:begin(activity)) => {
+      @shares_at_begin[Int(activity)] = @shares
+      @trackers[Int(activity)].begin()
+    }
     :edge(:end(activity)) => return @trackers[Int(activity)].end()
     :unknown_time => for edit each_tracker in @trackers { each_tracker.spoil() }
     :doubt(activity) => @trackers[Int(activity)].doubt()
+    :lost_end(activity) => if @tracker(activity).belief() == true {
+      @shares.take_back(activity, @shares_at_begin[Int(activity)])
+    }
     :restart => for edit each_tracker in @trackers { each_tracker.reset() }
   }
 

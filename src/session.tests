@@ -175,3 +175,15 @@ test "however early markers are written, nobody pays for more than it drew in an
     expect paid.refresh <= most.refresh and paid.radio <= most.radio
   }
 }
+
+test "a lost end takes nothing from an earlier run that a restart or a damaged line cut" {
+  cut = each("garbage", "2 1100 end turn")
+  status = final_status(["1 100 begin radio", cut, "1 2100 begin radio", "", "1 4100 begin radio"])
+  expect status.shares.radio == 900
+}
+
+test "a lost end moves charge even while another activity is in doubt" {
+  doubt_refresh = "1 1200 end refresh\n1 1100 begin refresh"
+  status = final_status(["1 100 begin radio", doubt_refresh, "1 2100 begin radio"])
+  expect status.shares == Shares { idle: 100, unknown: 2900 }
+}

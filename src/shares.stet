@@ -17,6 +17,14 @@ pub spec fn sum_of(shares: Shares) -> Int {
   shares.turn + shares.refresh + shares.radio + shares.idle + shares.unknown
 }
 
+pub spec fn share_of(shares: Shares, activity: Activity) -> Int {
+  match activity {
+    :turn => shares.turn
+    :refresh => shares.refresh
+    :radio => shares.radio
+  }
+}
+
 pub fn Shares.total(self) -> Charge { @turn + @refresh + @radio + @idle + @unknown }
 
 pub fn Shares.plus(self, other: Shares) -> Shares {
@@ -27,6 +35,17 @@ pub fn Shares.plus(self, other: Shares) -> Shares {
     idle: @idle + other.idle,
     unknown: @unknown + other.unknown,
   }
+}
+
+// Puts the activity's share back to what it was earlier, and calls the difference unknown.
+pub fn Shares.take_back(edit self, activity: Activity, earlier: Shares) {
+  moved = match activity {
+    :turn => replace(edit @turn, earlier.turn) - earlier.turn
+    :refresh => replace(edit @refresh, earlier.refresh) - earlier.refresh
+    :radio => replace(edit @radio, earlier.radio) - earlier.radio
+  }
+
+  @unknown += moved
 }
 
 // A page turn encloses its refresh, so its own share is only what nothing else explains.

@@ -13,8 +13,9 @@ pub type DriftPercent = Int where 1 <= it <= 50
 pub type Event =
   | stretch(from: Time, to: Time)  // bench time in which nothing began or ended
   | edge(Edge)
-  | unknown_time     // time passed here that can't be placed
-  | doubt(Activity)  // it may have begun or ended unseen, which only its next edge can settle
+  | unknown_time        // time passed here that can't be placed
+  | doubt(Activity)     // it may have begun or ended unseen, which only its next edge can settle
+  | lost_end(Activity)  // it's about to begin again, though no end was read
   | restart
 
 // One pulse, on both clocks.
@@ -129,12 +130,14 @@ pub fn Timeline.add(edit self, entry: Entry) {
     if entry is :damaged and @has_named(activity) { ends_in_doubt(@events, activity) }
   }
 
-  // No restart, edge or doubt is made up.
+  // No restart, edge, doubt or lost end is made up.
   claim every event in @events {
     match event {
       :restart => is_restart((old self).boot(), entry)
       :edge(edge) => (old self).holds(edge.activity()) or is_edge_of(entry, edge.activity())
       :doubt(activity) => @has_named(activity)
+      :lost_end(activity) =>
+        is_edge_of(entry, activity) and not is_restart((old self).boot(), entry)
       else => true
     }
   }
@@ -231,6 +234,7 @@ fn Timeline.add_edge(edit self, at: Time, edge: Edge) {
   @edge_times[Int(activity)] = @later_of(seen, at)
   was_overtaken = at < seen
   if not is_expected or was_overtaken { @reject_window() }
+  if not is_expected and edge is :begin(_) { @events.push(:lost_end(activity)) }
   if edit @window is some(window) { window.edges.push((at, edge)) } else { @add_unplaced(edge) }
   if was_overtaken { @events.push(:doubt(activity)) }
 }
