@@ -488,3 +488,56 @@ test "no charge moves if there's a damaged line between two begins" with scenari
   stderr = one_warning("markers line 4: an activity must be turn, refresh or radio")
   expect replay(readings, markers) == CommandResult { exit_code: 1, stdout, stderr }
 }
+
+test "a reading whose end is garbled is missing, and the later ones count" with scenarios {
+  readings = """
+    pulse 1 0
+    0 1000000 10
+    pulse 2 1000000
+    1000000 2000000000 10
+    pulse 3 2000000
+    2000000 3000000 10
+    pulse 4 3000000
+
+    """
+  markers = """
+    1 0 pulse 1
+    1 1000000 pulse 2
+    1 2000000 pulse 3
+    1 2200000 begin turn
+    1 2600000 end turn
+    1 3000000 pulse 4
+
+    """
+  stdout = """
+    average at_us=3000000 activity=turn count=1 left_out=0 mean_pc=4000000
+    average at_us=3000000 activity=refresh count=0 left_out=0
+    average at_us=3000000 activity=radio count=0 left_out=0
+    health at_us=3000000 missing_us=1000000 merged_readings=0 restarts=0 unmatched_pulses=0 rejected_windows=0
+    final at_us=3000000 measured_pc=20000000 turn_pc=4000000 refresh_pc=0 radio_pc=0 idle_pc=16000000 unknown_pc=0 waiting_pc=0
+
+    """
+  stderr = one_warning("readings line 4: a reading must not be longer than 60 seconds")
+  expect replay(readings, markers) == CommandResult { exit_code: 1, stdout, stderr }
+}
+
+test "a reading may last exactly 60 seconds, and a gap longer" with scenarios {
+  readings = """
+    0 60000000 1
+    60000000 120000001 5
+    120000001 121000001 2
+
+    """
+  markers = ""
+  stdout = """
+    average at_us=121000001 activity=turn count=0 left_out=0
+    average at_us=121000001 activity=refresh count=0 left_out=0
+    average at_us=121000001 activity=radio count=0 left_out=0
+    health at_us=121000001 missing_us=60000001 merged_readings=0 restarts=0 unmatched_pulses=0 rejected_windows=0
+    final at_us=121000001 measured_pc=62000000 turn_pc=0 refresh_pc=0 radio_pc=0 idle_pc=0 unknown_pc=62000000 waiting_pc=0
+
+    """
+  stderr = one_warning("readings line 2: a reading must not be longer than 60 seconds")
+  expect replay(readings, markers, "--report-every 10m")
+    == CommandResult { exit_code: 1, stdout, stderr }
+}
