@@ -22,10 +22,15 @@ test "a split that doesn't come out even loses nothing" {
   expect early.charge == -4 and late.charge == -6
 }
 
-test "the largest reading can be split" {
-  var buffer = Buffer.new(8)
-  buffer.add(Reading { start: 0, end: 1 << 53, current: 1 << 30 })
-  expect buffer.remove_before((1 << 53) - 1) == (i128(1) << 83) - (1 << 30)
+test "the largest block can be split" {
+  charge = i128(1) << 83
+  var buffer = Buffer {
+    capacity: 8,
+    blocks: Deque.of([Block { start: 0, end: 1 << 53, charge }]),
+    charge,
+  }
+
+  expect buffer.remove_before((1 << 53) - 1) == charge - (1 << 30)
 }
 
 test "coarsening keeps old and new readings equally fine" {

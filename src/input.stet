@@ -1,8 +1,13 @@
 // The lines that the bench and the device write.
 import ./units { Charge, Current, Time }
 
+// A longer reading is taken as garbled, since later ones would be refused until they passed its
+// end.
+const max_reading_us = 60_000_000
+
 // The mean current from `start` up to `end`.
-pub data Reading { start: Time, end: Time, current: Current } where start < end
+pub data Reading { start: Time, end: Time, current: Current }
+  where start < end <= start + max_reading_us
 
 // A pulse, as one of the two clocks saw it.
 pub data Pulse { number: Int, at: Time }

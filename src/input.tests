@@ -2,6 +2,12 @@ test "a reading reads back" (reading: Reading) {
   expect parse_bench_line("{reading.start} {reading.end} {reading.current}") == :reading(reading)
 }
 
+test "a reading is sound just if it lasts up to 60 seconds" (start: Time, any_end: Time, near: i8) {
+  end = each(any_end, start + near, start + 60_000_000 + near)
+  is_sound = (parse_bench_line("{start} {end} 1") is :reading(_)) catch _ { false }
+  expect is_sound == (1 <= end - start <= 60_000_000 and end <= 1 << 53)
+}
+
 test "a bench's pulse, with any spacing" {
   expect parse_bench_line(" pulse\t7  1000 ") == :pulse(Pulse { number: 7, at: 1000 })
 }
@@ -15,7 +21,8 @@ test "a damaged reading says what's wrong" {
 }
 
 test "the largest reading has an exact charge" {
-  expect Reading { start: 0, end: 1 << 53, current: -2147483648 }.charge() == -(i128(1) << 84)
+  expect Reading { start: 0, end: 60_000_000, current: -2147483648 }.charge()
+    == -128_849_018_880_000_000
 }
 
 test "each kind of marker" {
