@@ -6,7 +6,6 @@ SPEC.md is a short brief, so these were decided here. README.md gives each decis
 - **Who pays when activities overlap?** A refresh and the radio split the charge evenly. A page turn costs all that was drawn while it ran.
 - **What is unusually costly?** More than 150% of the average of the earlier page turns, once there are ten.
 - **Can markers overtake each other?** They're taken to be late but in order. After a step back in time, charge is unknown from the last pulse until the first one that has caught up. An activity whose own markers step back is in doubt until they catch up too. A time that's over `--wait` ahead is taken as garbled, and isn't waited for. But a window is settled at its closing pulse, so a marker that's written after that pulse can't mend it: with an `end radio` two pulses late, a run of 0.1 s paid for 1.9 s. Should windows stay open for the whole wait instead?
-- **Can the bench's clock be trusted?** It's taken as the reference. If it jumps back, or a reading's time is garbled far into the future, later readings are refused as overlaps until they pass it. A garbled end also counts in full: one with three extra zeros made a 100 s run measure 60 times its charge. Is there a longest reading, and a longest gap, beyond which a line should be refused?
 - **Should a pulse that's missing from the log cast doubt,** as a damaged line does? Today it's taken as a missed pulse, so two page turns with the lines between them lost are averaged as one.
 - **What's running when the log begins?** Nothing is taken to be, so a radio that was already on is charged to idle time until its `end`. The same goes after a garbled boot number, which looks like a restart. Should a log begin in doubt instead?
 - **Can pulse numbers be garbled?** One is passed over. But after two in a row that are too high, on either side, all charge is unknown until the numbers catch up, and the exit code is still 0. If they're the device's, its log isn't read meanwhile. It looks just like a long outage. Is there a largest jump?

@@ -29,6 +29,7 @@ pub table Damage | message: LogLine {
   bad_number     | "the number of a pulse or a boot must be a whole number from 0 to 2^63 - 1"
   bad_activity   | "an activity must be turn, refresh or radio"
   empty_reading  | "a reading must end after it starts"
+  long_reading   | "a reading must not be longer than 60 seconds"
   overlap        | "a reading must not start before the previous one ends"
   too_long       | "the line is over 4096 bytes long"
   cut_off        | "the last line has no line ending, so it may have been cut off"
@@ -68,6 +69,7 @@ pub fn parse_bench_line(line: [u8]) -> BenchLine {
   start = parse_time(first)
   end = parse_time(second)
   if end <= start { fail Damage.empty_reading }
+  if end - start > max_reading_us { fail Damage.long_reading }
   :reading(Reading { start, end, current: parse_current(third) })
 }
 
