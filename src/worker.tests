@@ -10,8 +10,8 @@ fn run_live(scene: concurrent fn()) {
 }
 
 // Returns false if the worker has stopped reading the log.
-fn write_log(text: Str) -> Bool {
-  tasks.limit_waits(1s, () => queue.put(markers, :bytes(text.bytes)))
+fn write_log(bytes: [u8]) -> Bool {
+  tasks.limit_waits(1s, () => queue.put(markers, :bytes(bytes)))
 }
 
 fn device_pulse(second: Int) -> Text { "1 {second}000000 pulse {second}\n" }
@@ -35,5 +35,43 @@ test "a device that falls silent after three pulses doesn't hold up a burst" {
     for second in 0..3 { expect write_log(device_pulse(second)) }
     _ = tasks.sleep(1s)
     expect burst_without_pause(0, 31).contains(" idle_pc=2000000 ")
+  })
+}
+
+table LastWords   | written: Str {
+  nothing         | ""
+  comment         | "# going to sleep\n"
+  damaged_line    | "junk\n"
+  unfinished_line | " "
+}
+
+// The device writes some pulses and falls silent, and then the bench sends a burst.
+data Round { pulses: u8, last_words: LastWords, pause_ms: u16, seconds: u8 }
+
+test "a silent device never holds up the readings, however far ahead or behind it is" (
+  rounds: [Round; 3],
+) {
+  run_live(() => {
+    var pulses = 0, now = 0
+    for round in rounds {
+      log = List.filled_by(round.pulses, i => device_pulse(pulses + i)).join("")
+      pulses += round.pulses
+      expect write_log(log + round.last_words.written)
+      _ = tasks.sleep(1ms * round.pause_ms)
+      from = replace(edit now, now + 1 + round.seconds)
+      _ = burst_without_pause(from, now)
+    }
+  })
+}
+
+test "a stalled bench doesn't back up the log, and all of it is used before the burst" (
+  seconds: u8,
+  piece_size: u8,
+) {
+  end = Int(seconds) + 1
+  log = List.filled_by(end, second => device_pulse(second)).join("")
+  run_live(() => {
+    for piece in log.bytes.chunks(Int(piece_size) + 1) { expect write_log(piece) }
+    expect burst_without_pause(0, end).ends_with(" unknown_pc=0 waiting_pc=1000000\n")
   })
 }
