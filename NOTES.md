@@ -17,11 +17,11 @@ SPEC.md is a short brief, so these were decided here. README.md gives each decis
 2. Coarsening never changes the total.
 3. An activity that spans missing readings or a device restart is never in an average.
 4. Charge is only blamed on an activity that was running at the time, by the bench's clock. If the worker can't tell, the charge is unknown. The owner's exception is that a damaged line casts no doubt on an activity that no sound marker has named. The open questions give the inputs that can still mislead it.
-5. On a live bench, no reading waits for markers longer than the limit, and a device that goes silent holds up the readings only once, for at most 100 ms.
+5. On a live bench, no reading waits for markers longer than the limit, and a silent device never holds up the readings.
 6. Memory doesn't grow with the length of the run.
 
 ## Other rules
-- A live reading's wait ends when either the bench's clock or the worker's own has moved on by `--wait`. Markers that have already arrived are used before either clock ends a wait, up to 1 MB of them for each chunk of readings. While the device's log is two pulses ahead of the bench, the worker stops reading it. When the bench catches up, its readings pause for up to 100 ms to let the rest come. If the worker's clock leaves nothing waiting, a status is printed.
+- A live reading's wait ends when either the bench's clock or the worker's own has moved on by `--wait`. Markers that have already arrived are used before either clock ends a wait: the backlog, and up to 1 MB more for each chunk of readings. If the worker's clock leaves nothing waiting, a status is printed.
 - In a replay, only the bench's clock ends a reading's wait. If a wanted marker doesn't come for a whole `--wait`, the readings go on without it until markers come again. A damaged line counts as a marker here, and a comment doesn't. But bytes that have already arrived are always read first, so an endless flood such as /dev/zero holds up a replay.
 - Nothing is taken to be running after a restart. But a damaged line just before a new boot's first marker may belong to that boot, so its doubt stays.
 - A run that's cut by a restart, or is still going at the end, counts as left out. So does an end with no begin.

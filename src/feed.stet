@@ -39,6 +39,9 @@ pub fn Feed.receive(edit self, take delivery: Delivery) {
   }
 }
 
+// How much has arrived beyond the lines that have been used.
+pub fn Feed.backlog_bytes(self) -> Int { @bytes_received - @lines.at }
+
 // Returns none if no whole line has arrived. Blank lines and comments are passed over.
 pub fn Feed.next<T: Owned>(edit self, parse: fn([u8]) -> T fails Damage) -> Line<T>? {
   loop {

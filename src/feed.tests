@@ -36,3 +36,10 @@ test "an unfinished last line is never used, and is only damage if the input end
   expect ended.read("1\n23", 100, :end) == [1, -1]
   expect stopped.read("1\n23", 100, :stopped) == [1]
 }
+
+test "the backlog leaves out every line that was used or skipped" {
+  var feed = Feed("test")
+  _ = feed.read("1\r\n# note\n{"7".repeat(20_000)}\n2\n", each(1000, 30_000), :bytes([]))
+  feed.receive(:bytes("3\n45\n6".bytes))
+  expect feed.next(parse_number) == :parsed(3) and feed.backlog_bytes() == 4
+}

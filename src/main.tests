@@ -218,8 +218,8 @@ test "--costly decides which page turns are reported" with scenarios {
   })
 }
 
-test "a log that was held back gets a moment to come, and no more" with scenarios {
-  (delay, unknown) = each((50ms, 1), (200ms, 17))
+test "a burst doesn't wait for markers that have yet to be written" with scenarios {
+  delay = each(50ms, 200ms)
   var readings = "#\n".repeat(20_000)  // These let the device's first lines get ahead.
   for s in 0..=30 {
     readings.add("pulse {s} {s}000000\n{s}000000 {s + 1}000000 1\n")
@@ -233,7 +233,7 @@ test "a log that was held back gets a moment to come, and no more" with scenario
     expect process.wait_for_exit(delay) is none
     process.type_text(pulses[6..].join(""))
     expect process.wait_for_exit(1s) == 0
-    expect process.stdout().ends_with(" unknown_pc={unknown}000000 waiting_pc=0\n")
+    expect process.stdout().ends_with(" unknown_pc=17000000 waiting_pc=0\n")
   })
 }
 
@@ -243,6 +243,7 @@ data Burst { pause_s: u8, seconds: u8, turns_per_second: u8 }
 test "a live run uses every marker that came first, however the bench's lines are bunched" (
   bursts: [Burst; 3],
 ) with scenarios {
+  sim.set_max_delay(0ms)  // A read that's slow to return looks just like a silent device.
   var pieces = List<Text>(), markers = "1 0 pulse 0\n", now = 0, turns = 0
   for burst in bursts {
     var piece = ""

@@ -11,12 +11,12 @@ import ./session { Need, Session }
 const queued_chunks = 4  // A chunk is at most 64 KB.
 const queued_outputs = 4096
 
-// How much of a live device's log may go ahead of one chunk of readings, so that a flood can't
+// How much more of a live device's log may be read for one chunk of readings, so that a flood can't
 // starve the bench. It's well over what the queue and a pipe hold.
 const max_catch_up_bytes = 1 << 20
 
-// How long a live device gets to send the rest of a log that the worker had stopped reading.
-const refill_time = 100ms
+// How much of a live device's log is kept while it's ahead of the bench.
+const max_backlog_bytes = 4 << 20
 
 shared port ReadingQueue = Queue<Delivery> { handle }
 shared port MarkerQueue = Queue<Delivery> { handle }
@@ -115,12 +115,12 @@ fn replay(edit state: Session, wait: Duration) {
           due = Clock.monotonic() + wait
         }
 
-        wait_for_markers(due)
+        _ = tasks.limit_waits(due - Clock.monotonic(), () => queue.wait_for_item(markers))
         is_device_quiet = not receive(edit state.markers, markers)
       }
       :any_input => {
         if state.has_bench_ended { return }
-        wait_for_input(state, forever)
+        wait_for_input(state, state.wants_markers(), forever)
         _ = receive(edit state.readings, readings)
         if state.wants_markers() { is_device_quiet = not receive(edit state.markers, markers) }
       }
@@ -134,33 +134,44 @@ fn follow(edit state: Session, wait: Duration) {
   var waits = Deadlines(wait)
   while not tasks.is_canceled() {
     looked_at = Clock.monotonic()
-    need = catch_up(edit state, wait)
+    need = catch_up(edit state)
     if state.join.reached is some(reached) { waits.note(reached, looked_at) }
     publish(edit state)
     if need is :nothing { return }
+    read_ahead(edit state)
     if receive(edit state.readings, readings) { continue }
 
     // Deadlines come last, so that markers aren't called late when it's the worker that's behind.
     if waits.take_expired(looked_at) is some(time) { state.join.time_out_before(time) }
     if state.has_bench_ended and state.join.ledger.buffer.is_empty() { return }
     publish(edit state)
-    wait_for_input(state, waits.time_left(Clock.monotonic()))
+    wants_markers = state.wants_markers() or can_read_ahead(state)
+    wait_for_input(state, wants_markers, waits.time_left(Clock.monotonic()))
   }
 }
 
 // Uses the readings in hand, without letting them overtake a marker that has already arrived. One
 // chunk of them can span many waits on the bench's clock.
-fn catch_up(edit state: Session, wait: Duration) -> Need {
+fn catch_up(edit state: Session) -> Need {
   limit = state.markers.bytes_received + max_catch_up_bytes
-  was_log_held_back = not state.wants_markers()
-  due = Clock.monotonic() + min(wait, refill_time)
   while state.advance(is_device_quiet: false) is :markers and state.markers.bytes_received < limit {
     publish(edit state)
-    if was_log_held_back { wait_for_markers(due) }
     if not receive(edit state.markers, markers) { break }
   }
 
   state.advance(is_device_quiet: true)
+}
+
+// Keeps reading a log that's ahead of the bench. If it backed up behind its pipe instead, the next
+// burst of readings couldn't tell it from a silent one without pausing.
+fn read_ahead(edit state: Session) {
+  while can_read_ahead(state) and receive(edit state.markers, markers) {}
+}
+
+fn can_read_ahead(state: Session) -> Bool {
+  state.markers.is_open
+    and not state.wants_markers()
+    and state.markers.backlog_bytes() < max_backlog_bytes
 }
 
 // Returns false if nothing has arrived.
@@ -179,13 +190,8 @@ fn receive(
   true
 }
 
-fn wait_for_markers(due: MonotonicTime) {
-  _ = tasks.limit_waits(due - Clock.monotonic(), () => queue.wait_for_item(markers))
-}
-
-fn wait_for_input(state: Session, limit: Duration) {
+fn wait_for_input(state: Session, wants_markers: Bool, limit: Duration) {
   wants_readings = state.readings.is_open
-  wants_markers = state.wants_markers()
   _ = tasks.race(
     () => tasks.sleep(limit),
     () => if wants_readings { _ = queue.wait_for_item(readings) } else { _ = tasks.sleep(forever) },

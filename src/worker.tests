@@ -16,18 +16,23 @@ fn write_log(bytes: [u8]) -> Bool {
 
 fn device_pulse(second: Int) -> Text { "1 {second}000000 pulse {second}\n" }
 
-// Sends these seconds of readings at once, and returns their last status. The test's clock only
-// moves while every task waits, so any pause at all fails here.
-fn burst_without_pause(from: Int, to: Int) -> Text {
+// Sends these seconds of readings at once, and returns their last status.
+fn burst(from: Int, to: Int) -> Text {
   var text = ""
   for s in from..to { text.add("pulse {s} {s}000000\n{s}000000 {s + 1}000000 1\n") }
-  sent_at = Clock.monotonic()
   expect queue.put(readings, :bytes(text.bytes))
   loop {
     :ok(report) = queue.pop(output) else panic("the bench is still open")
-    expect Clock.monotonic() - sent_at == 0s
     if report.contains("totals at_us={to}000000 ") { return report }
   }
+}
+
+// Computing takes no time on the test's clock, so any pause at all fails here.
+fn burst_without_pause(from: Int, to: Int) -> Text {
+  sent_at = Clock.monotonic()
+  report = burst(from, to)
+  expect Clock.monotonic() - sent_at == 0s
+  report
 }
 
 test "a device that falls silent after three pulses doesn't hold up a burst" {
@@ -72,6 +77,17 @@ test "a stalled bench doesn't back up the log, and all of it is used before the 
   log = List.filled_by(end, second => device_pulse(second)).join("")
   run_live(() => {
     for piece in log.bytes.chunks(Int(piece_size) + 1) { expect write_log(piece) }
-    expect burst_without_pause(0, end).ends_with(" unknown_pc=0 waiting_pc=1000000\n")
+    expect burst(0, end).ends_with(" unknown_pc=0 waiting_pc=1000000\n")
+  })
+}
+
+test "4 MB of a log that's ahead are kept, and past that the readings still go on" {
+  run_live(() => {
+    var seconds = 0
+    padding = "#".repeat(1023) + "\n"
+    while seconds < 100 and write_log(device_pulse(seconds) + padding.repeat(64)) { seconds += 1 }
+    expect seconds == 1 + 64 + queued_chunks  // The first was used before the log got ahead.
+    expect burst_without_pause(0, 100).contains(" idle_pc={seconds - 1}000000 ")
+    expect write_log(device_pulse(seconds))
   })
 }

@@ -52,10 +52,42 @@ for second in $(seq 0 30); do
   echo "1 ${second}000000 pulse $second" >&4
   sleep 0.01
 done
-awk 'BEGIN { for (s = 0; s <= 30; s++) printf "pulse %d %d\n%d %d 1\n", s, s * 1e6, s * 1e6, (s + 1) * 1e6 }' >&3
+burst() { awk 'BEGIN { for (s = 0; s <= 30; s++) printf "pulse %d %d\n%d %d 1\n", s, s * 1e6, s * 1e6, (s + 1) * 1e6 }'; }
+burst >&3
 exec 3>&- 4>&-
 expect_exit 0 wait $worker
 grep -q '^final .* idle_pc=30000000 unknown_pc=1000000 ' out || { cat out; exit 1; }
+
+# The same, but the worker is stopped meanwhile, so both are still in their pipes when it goes on.
+"$PROGRAM" readings markers > out &
+worker=$!
+exec 3> readings 4> markers
+pulses() { seq "$1" "$2" | sed 's/.*/1 &000000 pulse &/'; }
+pulses 0 2 >&4
+sleep 0.2
+kill -STOP $worker
+pulses 3 30 >&4
+burst >&3
+kill -CONT $worker
+exec 3>&- 4>&-
+expect_exit 0 wait $worker
+grep -q '^final .* idle_pc=30000000 unknown_pc=1000000 ' out || { cat out; exit 1; }
+
+# The same, with almost 4 MB of markers, which is far more than their pipe holds.
+"$PROGRAM" readings markers > out &
+worker=$!
+exec 3> readings 4> markers
+expect_exit 0 timeout 20 awk 'BEGIN {
+  for (t = 0; t < 30e6; t += 400) {
+    if (t % 1e6 == 0) printf "1 %d pulse %d\n", t, t / 1e6
+    printf "1 %d begin refresh\n1 %d end refresh\n", t, t + 100
+  }
+  print "1 30000000 pulse 30"
+}' >&4
+burst >&3
+exec 3>&- 4>&-
+expect_exit 0 wait $worker
+grep -q '^final .* refresh_pc=7500000 .* unknown_pc=1000000 ' out || { cat out; exit 1; }
 
 # A device that never even opens its pipe holds up neither the bench nor the end of the run.
 "$PROGRAM" readings markers --wait 1s --buffer 100 > out &
