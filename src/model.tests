@@ -348,8 +348,18 @@ fn Truth.charge(self, payer: Str) -> Int { @charges.get(payer) else 0 }
 
 fn Truth.costs_of(self, activity: Activity) -> List<Int> { @costs.get(activity) else [] }
 
+// A run ends once the bench's last pulse is paired, so a second begin after that may go unread.
+fn without_last_losses(take ticks: List<Tick>) -> List<Tick> {
+  last_pulse = windows(ticks).last()?.1 else 0
+  for edit tick in ticks[last_pulse..] {
+    if tick.has(:lost_end) { tick.fault = none }
+  }
+
+  ticks
+}
+
 fn expect_exact(pattern: [Tick], lateness: u8) {
-  ticks = steadied(pattern)
+  ticks = without_last_losses(steadied(pattern))
   truth = work_out(ticks)
   delay = Int(lateness) % 25
   Output { status, costly } = run_worker(ticks, delay, delay + ticks_to_settle(ticks))

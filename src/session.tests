@@ -187,3 +187,13 @@ test "a lost end moves charge even while another activity is in doubt" {
   status = final_status(["1 100 begin radio", doubt_refresh, "1 2100 begin radio"])
   expect status.shares == Shares { idle: 100, unknown: 2900 }
 }
+
+test "a second begin after the bench's last pulse moves charge, unless the run has ended by then" {
+  (is_log_late, radio) = each((false, 0), (true, 8))
+  var session = with_readings("pulse 1 0\n0 10 1\npulse 2 10\n")
+  if is_log_late { _ = session.advance(true) }
+  log = "1 0 pulse 1\n1 2 begin radio\n1 10 pulse 2\n1 12 begin radio\n"
+  session.markers.receive(:bytes(log.bytes))
+  expect session.advance(true) == :nothing
+  expect session.join.finish().shares == Shares { radio, idle: 2, unknown: 8 - radio }
+}
