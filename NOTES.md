@@ -1,29 +1,22 @@
 # Notes
 
 ## Open questions
-SPEC.md is a short brief, so these were decided here. README.md gives each decision in full.
-- **What do benches and devices write?** The brief has no format. Both write lines of text, and the bench numbers the pulses.
-- **Who pays when activities overlap?** A refresh and the radio split the charge evenly. A page turn costs all that was drawn while it ran.
-- **What is unusually costly?** More than 150% of the average of the earlier page turns, once there are ten.
-- **Can markers overtake each other?** They're taken to be late but in order. After a step back in time, charge is unknown from the last pulse until the first one that has caught up. An activity whose own markers step back is in doubt until they catch up too. A time that's over `--wait` ahead is taken as garbled, and isn't waited for. But a window is settled at its closing pulse, so a marker that's written after that pulse can't mend it: with an `end radio` two pulses late, a run of 0.1 s paid for 1.9 s. Should windows stay open for the whole wait instead?
-- **Should a pulse that's missing from the log cast doubt,** as a damaged line does? Today it's taken as a missed pulse, so two page turns with the lines between them lost are averaged as one.
-- **What's running when the log begins?** Nothing is taken to be, so a radio that was already on is charged to idle time until its `end`. The same goes after a garbled boot number, which looks like a restart. Should a log begin in doubt instead?
-- **Can pulse numbers be garbled?** One is passed over. But after two in a row that are too high, on either side, all charge is unknown until the numbers catch up, and the exit code is still 0. If they're the device's, its log isn't read meanwhile. It looks just like a long outage. Is there a largest jump?
-- **Should coarsened runs be averaged?** They are, though a block's charge is spread evenly over it. That matters once a block is about as long as a run: with `--buffer 8`, a 50 ms page turn was averaged at 12% of its cost. The defaults give blocks of 0.2 ms. Should such a run be left out?
-- **Energy or charge?** No voltage is measured, so every figure is a charge.
+None.
 
 ## Rules that must always hold
-1. The charge of the activities, idle time and unknown time adds up exactly to what was measured.
+1. In every report, the charge of the activities, idle time, unknown time and what's waiting adds up exactly to what was measured.
 2. Coarsening never changes the total.
 3. An activity that spans missing readings or a device restart is never in an average.
-4. Charge is only blamed on an activity that was running at the time, by the bench's clock. If the worker can't tell, the charge is unknown. The owner's exception is that a damaged line casts no doubt on an activity that no sound marker has named. The open questions give the inputs that can still mislead it.
+4. Charge is only blamed on an activity that was running at the time, by the bench's clock. If the worker can't tell, the charge is unknown. The owner's exception is that a damaged line casts no doubt on an activity that no sound marker has named. README.md's limits give the inputs that can still mislead it.
 5. On a live bench, no reading waits for markers longer than the limit, and a silent device never holds up the readings.
 6. Memory doesn't grow with the length of the run.
+7. Charge that moves goes only to unknown, and is exactly what that one run had been given.
 
 ## Other rules
 - A live reading's wait ends when either the bench's clock or the worker's own has moved on by `--wait`. Markers that have already arrived are used before either clock ends a wait: the backlog, and up to 1 MB more for each chunk of readings. If the worker's clock leaves nothing waiting, a status is printed.
 - In a replay, only the bench's clock ends a reading's wait. If a wanted marker doesn't come for a whole `--wait`, the readings go on without it until markers come again. A damaged line counts as a marker here, and a comment doesn't. But bytes that have already arrived are always read first, so an endless flood such as /dev/zero holds up a replay.
-- Nothing is taken to be running after a restart. But a damaged line just before a new boot's first marker may belong to that boot, so its doubt stays.
+- After a marker steps back in time, charge is unknown from the last pulse until the first one that has caught up. An activity whose own markers step back is in doubt until they catch up too. A time that's over `--wait` ahead is taken as garbled, and isn't waited for.
+- Nothing is taken to be running after a restart, or after a garbled boot number, which looks like one. But a damaged line just before a new boot's first marker may belong to that boot, so its doubt stays.
 - A run that's cut by a restart, or is still going at the end, counts as left out. So does an end with no begin.
 - A window with over 100,000 begins and ends is unknown.
 - No page turn is costly while the mean is zero or negative, as it is when the battery charges. Costly turns stay in the average.
