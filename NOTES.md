@@ -10,7 +10,10 @@ None.
 4. Charge is only blamed on an activity that was running at the time, by the bench's clock. If the worker can't tell, the charge is unknown. The owner's exception is that a damaged line casts no doubt on an activity that no sound marker has named. README.md's limits give the inputs that can still mislead it.
 5. On a live bench, no reading waits for markers longer than the limit, and a silent device never holds up the readings.
 6. Memory doesn't grow with the length of the run.
-7. Charge that moves goes only to unknown, and is exactly what that one run had been given.
+7. Charge that moves goes only to unknown, and is exactly what that one run had been given. It comes out of that run's kind.
+8. In every report, an activity's `kind` lines, if it has any, add up exactly to its total, its `count` and its `left_out`.
+9. A run counts under its own kind only, and one that's left out touches no mean, lowest or highest.
+10. A log that gives no kinds has no `kind` lines, and each of its page turns is judged against all the earlier averaged ones, with no `kind=` on a `costly` line.
 
 ## Other rules
 - A live reading's wait ends when either the bench's clock or the worker's own has moved on by `--wait`. Markers that have already arrived are used before either clock ends a wait: the backlog, and up to 1 MB more for each chunk of readings. If the worker's clock leaves nothing waiting, a status is printed.
@@ -19,7 +22,9 @@ None.
 - Nothing is taken to be running after a restart, or after a garbled boot number, which looks like one. But a damaged line just before a new boot's first marker may belong to that boot, so its doubt stays.
 - A run that's cut by a restart, or is still going at the end, counts as left out. So does an end with no begin.
 - A window with over 100,000 begins and ends is unknown.
-- No page turn is costly while the mean is zero or negative, as it is when the battery charges. Costly turns stay in the average.
+- No page turn is costly while its kind's mean is zero or negative, as it is when the battery charges. Costly turns stay in the averages, and in their kind's highest and recent cost.
+- A kind keeps its place among the 32 for the whole run, even if it never gets a line. A `begin` that's out of order takes a place too, and a damaged one doesn't.
+- An `end` after a damaged line counts under the kind of the run that was open, though the damage may have hidden a change of kind. That run is left out.
 - A line of over 4,096 bytes is damaged, and so is a last line with no line ending. Of several damaged lines in a row, only the first is named on standard error, but all are counted.
 - A damaged reading is a missing one, and isn't part of the measured total. It casts no doubt, and doesn't stop a lost end's charge from moving.
 - Markers after the bench's last pulse charge nobody and change no mean. The log may be read for two pulses past it, and what's read there can still show that an end was lost, and counts toward `left_out`, `in_doubt`, `health` and damaged lines.
