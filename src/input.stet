@@ -1,4 +1,5 @@
 // The lines that the bench and the device write.
+import ./kinds { Kind }
 import ./units { Charge, Current, Time }
 
 // A longer reading is taken as garbled, since later ones would be refused until they passed its
@@ -15,7 +16,7 @@ pub data Pulse { number: Int, at: Time }
 pub type BenchLine = reading(Reading) | pulse(Pulse)
 
 pub type Activity = turn | refresh | radio
-pub type Edge = begin(Activity) | end(Activity)
+pub type Edge = begin(Activity, Kind) | end(Activity)
 pub type Mark = pulse(number: Int) | edge(Edge)
 
 // `boot` changes whenever the device restarts, and `at` is on the device's clock.
@@ -23,11 +24,12 @@ pub data Marker { boot: Int, at: Time, mark: Mark }
 
 pub table Damage | message: LogLine {
   not_a_reading  | "expected START END MICROAMPS, or pulse NUMBER TIME"
-  not_a_marker   | "expected BOOT TIME and then pulse NUMBER, begin ACTIVITY or end ACTIVITY"
+  not_a_marker   | "expected BOOT TIME and then pulse NUMBER, begin ACTIVITY [KIND] or end ACTIVITY"
   bad_time       | "a time must be a whole number of microseconds from 0 to 2^53"
   bad_current    | "a current must be a whole number of microamps that fits in 32 bits"
   bad_number     | "the number of a pulse or a boot must be a whole number from 0 to 2^63 - 1"
   bad_activity   | "an activity must be turn, refresh or radio"
+  bad_kind       | "a kind must be 1 to 24 ASCII letters, digits, - or _"
   empty_reading  | "a reading must end after it starts"
   long_reading   | "a reading must not be longer than 60 seconds"
   overlap        | "a reading must not start before the previous one ends"
@@ -37,7 +39,7 @@ pub table Damage | message: LogLine {
 
 pub fn Edge.activity(self) -> Activity {
   match self {
-    :begin(activity) | :end(activity) => activity
+    :begin(activity, _) | :end(activity) => activity
   }
 }
 
@@ -60,6 +62,8 @@ fn parse_activity(word: [u8]) -> Activity {
   Activity.from_name(name) else fail Damage.bad_activity
 }
 
+fn parse_kind(word: [u8]) -> Kind { Kind.from_name(word) else fail Damage.bad_kind }
+
 pub fn parse_bench_line(line: [u8]) -> BenchLine {
   [first, second, third] = line.words().list() else fail Damage.not_a_reading
   if first == "pulse" {
@@ -74,11 +78,13 @@ pub fn parse_bench_line(line: [u8]) -> BenchLine {
 }
 
 pub fn parse_marker(line: [u8]) -> Marker {
-  [boot, at, verb, operand] = line.words().list() else fail Damage.not_a_marker
-  mark: Mark = match verb {
-    "pulse" => :pulse(parse_number(operand))
-    "begin" => :edge(:begin(parse_activity(operand)))
-    "end" => :edge(:end(parse_activity(operand)))
+  words = line.words().list()
+  [boot, at, ..] = words else fail Damage.not_a_marker
+  mark: Mark = match words[2..] {
+    ["pulse", number] => :pulse(parse_number(number))
+    ["begin", activity] => :edge(:begin(parse_activity(activity), kinds.unnamed))
+    ["begin", activity, kind] => :edge(:begin(parse_activity(activity), parse_kind(kind)))
+    ["end", activity] => :edge(:end(parse_activity(activity)))
     else => fail Damage.not_a_marker
   }
 

@@ -28,7 +28,7 @@ test "the largest reading has an exact charge" {
 test "each kind of marker" {
   expect parse_marker("3 50 pulse 7") == Marker { boot: 3, at: 50, mark: :pulse(7) }
   activity = each(Activity.all)
-  expect parse_marker("3 50 begin {activity.name}").mark == :edge(:begin(activity))
+  expect parse_marker("3 50 begin {activity.name}").mark == :edge(:begin(activity, kinds.unnamed))
   expect parse_marker("3 50 end {activity.name}").mark == :edge(:end(activity))
 }
 
@@ -37,4 +37,14 @@ test "a damaged marker says what's wrong" {
   expect parse_marker("1 2 begin backlight") fails :bad_activity
   expect parse_marker("1 -2 begin turn") fails :bad_time
   expect parse_marker(each("x 2 begin turn", "1 2 pulse -1")) fails :bad_number
+}
+
+test "a begin may give a kind" {
+  expect parse_marker("1 5000 begin refresh\tfull ").mark is :edge(:begin(:refresh, kind))
+    and kind.name() == "full"
+}
+
+test "a bad kind, a further word, or a kind on an end or a pulse is damage" {
+  expect parse_marker("1 2 begin turn {each("a=b", "é", "#", "x".repeat(25))}") fails :bad_kind
+  expect parse_marker("1 2 {each("begin turn a b", "end turn a", "pulse 3 a")}") fails :not_a_marker
 }

@@ -2,7 +2,7 @@
 import ./buffer { Buffer, Capacity }
 import ./input { Activity, Reading }
 import ./shares { Running, Shares, share_of, sum_of }
-import ./timeline { Event }
+import ./timeline { Event, begins }
 import ./tracker { Run, Tracker }
 import ./units { Charge, Time }
 
@@ -92,7 +92,7 @@ pub fn Ledger.apply(edit self, event: Event) -> Run? {
   // An unspoiled run spans exactly the stretches since its begin.
   claim every activity: Activity {
     if @tracker(activity).state is :running(run) {
-      if event == :edge(:begin(activity)) {
+      if begins(event, activity) {
         run == Run {}
       } else {
         (old self).tracker(activity).state is :running(earlier)
@@ -118,9 +118,7 @@ pub fn Ledger.apply(edit self, event: Event) -> Run? {
 
   // Only a new begin makes up for a spoiled run.
   claim every activity: Activity {
-    if @is_unspoiled(activity) and event != :edge(:begin(activity)) {
-      (old self).is_unspoiled(activity)
-    }
+    if @is_unspoiled(activity) and not begins(event, activity) { (old self).is_unspoiled(activity) }
   }
 
   // No run gets past a restart, unknown time or a missing reading unspoiled.
@@ -146,11 +144,7 @@ pub fn Ledger.apply(edit self, event: Event) -> Run? {
   // that end. It touches nobody else's charge.
   claim every activity: Activity {
     @shares_at_begin[Int(activity)]
-      == if event == :edge(:begin(activity)) {
-        @shares
-      } else {
-        old @shares_at_begin[Int(activity)]
-      }
+      == if begins(event, activity) { @shares } else { old @shares_at_begin[Int(activity)] }
   }
 
   claim if event is :lost_end(lost) {
@@ -184,7 +178,7 @@ pub fn Ledger.apply(edit self, event: Event) -> Run? {
   claim every activity: Activity {
     @doubts(activity) == match event {
       :doubt(doubted) if doubted == activity => true
-      :edge(:begin(named) | :end(named)) if named == activity => false
+      :edge(:begin(named, _) | :end(named)) if named == activity => false
       :restart => false
       else => (old self).doubts(activity)
     }
@@ -192,7 +186,7 @@ pub fn Ledger.apply(edit self, event: Event) -> Run? {
 
   match event {
     :stretch(from, to) => @settle(from, to)
-    :edge(:begin(activity)) => {
+    :edge(:begin(activity, _)) => {
       @shares_at_begin[Int(activity)] = @shares
       @trackers[Int(activity)].begin()
     }

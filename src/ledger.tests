@@ -1,3 +1,4 @@
+import ./kinds { unnamed }
 import ./tracker { Average }
 
 // Applies events to readings of 10 us at 2 uA, which cover 0 to 100 except for 50 to 60.
@@ -16,11 +17,11 @@ fn after(events: [Event]) -> Ledger {
 test "a page turn costs all that was drawn during it, and each share is counted once" {
   ledger = after([
     :stretch(1, 5),
-    :edge(:begin(:turn)),
+    :edge(:begin(:turn, unnamed)),
     :stretch(5, 10),
-    :edge(:begin(:refresh)),
+    :edge(:begin(:refresh, unnamed)),
     :stretch(10, 20),
-    :edge(:begin(:radio)),
+    :edge(:begin(:radio, unnamed)),
     :stretch(20, 30),
     :edge(:end(:refresh)),
     :edge(:end(:turn)),
@@ -33,21 +34,27 @@ test "a page turn costs all that was drawn during it, and each share is counted 
 }
 
 test "a run over missing readings pays for what was measured, and isn't averaged" {
-  ledger = after([:edge(:begin(:radio)), :stretch(40, 70), :stretch(70, 80), :edge(:end(:radio))])
+  ledger =
+    after([:edge(:begin(:radio, unnamed)), :stretch(40, 70), :stretch(70, 80), :edge(:end(:radio))])
   expect ledger.shares.radio == 60
   expect ledger.tracker(:radio).average == Average {} and ledger.tracker(:radio).left_out == 1
 }
 
 test "a run that only touches a gap is averaged" {
   (from, to) = each((40, 50), (60, 70))
-  ledger = after([:edge(:begin(:radio)), :stretch(from, to), :edge(:end(:radio))])
+  ledger = after([:edge(:begin(:radio, unnamed)), :stretch(from, to), :edge(:end(:radio))])
   expect ledger.tracker(:radio).average == Average { count: 1, total: 20 }
 }
 
 test "a run over a restart or unknown time isn't averaged" {
   fault = each(Event.restart, Event.unknown_time)
-  ledger =
-    after([:edge(:begin(:turn)), :stretch(0, 10), fault, :stretch(20, 30), :edge(:end(:turn))])
+  ledger = after([
+    :edge(:begin(:turn, unnamed)),
+    :stretch(0, 10),
+    fault,
+    :stretch(20, 30),
+    :edge(:end(:turn)),
+  ])
   expect ledger.tracker(:turn).average == Average {} and ledger.shares.unknown == 20
 
   // A restart stops the activity too.
@@ -55,7 +62,7 @@ test "a run over a restart or unknown time isn't averaged" {
 }
 
 test "markers that come after the wait can't claim what was given up" {
-  var ledger = after([:edge(:begin(:turn))])
+  var ledger = after([:edge(:begin(:turn, unnamed))])
   ledger.give_up_before(15)
   _ = ledger.apply(:stretch(10, 20))
   expect ledger.apply(:edge(:end(:turn))) is none
@@ -63,13 +70,13 @@ test "markers that come after the wait can't claim what was given up" {
 }
 
 test "at the end, what's waiting is unknown and what's running is left out" {
-  var ledger = after([:edge(:begin(:turn)), :stretch(0, 10)])
+  var ledger = after([:edge(:begin(:turn, unnamed)), :stretch(0, 10)])
   ledger.finish()
   expect ledger.shares == Shares { turn: 20, unknown: 160 } and ledger.tracker(:turn).left_out == 1
 }
 
 test "a run whose end was lost is left out, and the next one starts afresh" {
-  begin = Event.edge(:begin(:radio))
+  begin = Event.edge(:begin(:radio, unnamed))
   ledger = after([begin, :stretch(0, 10), begin, :stretch(10, 15), :edge(:end(:radio))])
   expect ledger.tracker(:radio).average == Average { count: 1, total: 10 }
   expect ledger.tracker(:radio).left_out == 1

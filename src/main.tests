@@ -300,7 +300,8 @@ fn one_warning(message: Str) -> Text {
   "page-energy: {message}\npage-energy: damaged lines skipped: 1\n"
 }
 
-const not_a_marker = "expected BOOT TIME and then pulse NUMBER, begin ACTIVITY or end ACTIVITY"
+const not_a_marker =
+  "expected BOOT TIME and then pulse NUMBER, begin ACTIVITY [KIND] or end ACTIVITY"
 
 test "a log that's joined in mid line gives the clean log's output" with scenarios {
   readings = """

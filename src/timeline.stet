@@ -59,6 +59,10 @@ pub spec fn is_edge_of(entry: Entry, activity: Activity) -> Bool {
   entry is :marker(marker, _) and marker.mark is :edge(edge) and edge.activity() == activity
 }
 
+pub spec fn begins(event: Event, activity: Activity) -> Bool {
+  event is :edge(:begin(begun, _)) and begun == activity
+}
+
 // Stretches that lead from `from` to `to` with no hole, and with an edge between each two.
 pub spec fn are_placed(events: [Event], from: Time, to: Time) -> Bool {
   events.size % 2 == 1
@@ -225,7 +229,7 @@ fn Timeline.add_edge(edit self, at: Time, edge: Edge) {
 
   // Two begins or two ends in a row mean that a marker was lost.
   is_expected = match edge {
-    :begin(_) => @running.add(activity)
+    :begin(_, _) => @running.add(activity)
     :end(_) => @running.swap_remove(activity)
   }
 
@@ -234,7 +238,7 @@ fn Timeline.add_edge(edit self, at: Time, edge: Edge) {
   @edge_times[Int(activity)] = @later_of(seen, at)
   was_overtaken = at < seen
   if not is_expected or was_overtaken { @reject_window() }
-  if not is_expected and edge is :begin(_) { @events.push(:lost_end(activity)) }
+  if not is_expected and edge is :begin(_, _) { @events.push(:lost_end(activity)) }
   if edit @window is some(window) { window.edges.push((at, edge)) } else { @add_unplaced(edge) }
   if was_overtaken { @events.push(:doubt(activity)) }
 }

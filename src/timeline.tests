@@ -1,4 +1,5 @@
 import ./input
+import ./kinds { unnamed }
 
 // Takes lines of a device's log. A paired pulse is followed by its bench time, as in "@500".
 fn events_of(lines: [Str]) -> List<Event> {
@@ -21,7 +22,7 @@ test "markers are placed by the drift of their own window" {
   ])
     == [
       :stretch(5000, 5500),
-      :edge(:begin(:radio)),
+      :edge(:begin(:radio, unnamed)),
       :stretch(5500, 6000),
       :stretch(6000, 6500),
       :edge(:end(:radio)),
@@ -36,7 +37,7 @@ test "a pulse that the bench missed makes one window of two" {
 
 test "markers before the first pulse aren't placed" {
   expect events_of(["1 0 begin turn", "1 10 pulse 1 @0", "1 20 pulse 2 @10"])
-    == [:edge(:begin(:turn)), :unknown_time, :stretch(0, 10)]
+    == [:edge(:begin(:turn, unnamed)), :unknown_time, :stretch(0, 10)]
 }
 
 test "drift is accepted up to the limit" {
@@ -73,7 +74,7 @@ test "a stopped clock doesn't fill memory" {
   var timeline = Timeline.new(10ms, 2)
   timeline.add(:marker(Marker { boot: 1, at: 0, mark: :pulse(1) }, 0))
   for i in 0..=max_window_edges {
-    edge: Edge = if i % 2 == 0 { :begin(:radio) } else { :end(:radio) }
+    edge: Edge = if i % 2 == 0 { :begin(:radio, unnamed) } else { :end(:radio) }
     timeline.add(:marker(Marker { boot: 1, at: 0, mark: :edge(edge) }, none))
   }
 
