@@ -34,7 +34,7 @@ spec fn was_measured(readings: [Reading], time: Int) -> Bool {
 
 pub fn Ledger.new(capacity: Capacity) -> Ledger { Ledger { buffer: Buffer(capacity) } }
 
-pub fn Ledger.tracker(self, activity: Activity) -> Tracker { @trackers[Int(activity)] }
+pub fn Ledger.tracker(self, activity: Activity) -> read Tracker { @trackers[Int(activity)] }
 
 pub spec fn Ledger.is_unspoiled(self, activity: Activity) -> Bool {
   @tracker(activity).state is :running(_)
@@ -186,15 +186,16 @@ pub fn Ledger.apply(edit self, event: Event) -> Run? {
 
   match event {
     :stretch(from, to) => @settle(from, to)
-    :edge(:begin(activity, _)) => {
+    :edge(:begin(activity, kind)) => {
       @shares_at_begin[Int(activity)] = @shares
-      @trackers[Int(activity)].begin()
+      @trackers[Int(activity)].begin(kind)
     }
     :edge(:end(activity)) => return @trackers[Int(activity)].end()
     :unknown_time => for edit each_tracker in @trackers { each_tracker.spoil() }
     :doubt(activity) => @trackers[Int(activity)].doubt()
     :lost_end(activity) => if @tracker(activity).belief() == true {
-      @shares.take_back(activity, @shares_at_begin[Int(activity)])
+      moved = @shares.take_back(activity, @shares_at_begin[Int(activity)])
+      @trackers[Int(activity)].add_to_share(-moved)
     }
     :restart => for edit each_tracker in @trackers { each_tracker.reset() }
   }
@@ -216,6 +217,7 @@ fn Ledger.settle(edit self, from: Time, to: Time) {
   @shares = @shares.plus(drawn)
   @shares.unknown += portion.unplaced
   for edit each_tracker in @trackers {
+    each_tracker.add_to_share(drawn.paid_by(each_tracker.activity))
     if portion.is_whole and running.knows_cost_of(each_tracker.activity) {
       each_tracker.record(from, to, drawn)
     } else {

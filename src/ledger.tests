@@ -1,5 +1,5 @@
-import ./kinds { unnamed }
-import ./tracker { Average }
+import ./kinds { other, unnamed }
+import ./tally { Average }
 
 // Applies events to readings of 10 us at 2 uA, which cover 0 to 100 except for 50 to 60.
 fn after(events: [Event]) -> Ledger {
@@ -84,4 +84,20 @@ test "a run whose end was lost is left out, and the next one starts afresh" {
 
 test "a mean is rounded down, even below zero" {
   expect Average { count: 2, total: 7 }.mean() == 3 and Average { count: 2, total: -7 }.mean() == -4
+}
+
+test "a lost end's charge comes out of the earlier run's kind, which keeps its other runs'" {
+  ledger = after([
+    :edge(:begin(:radio, other)),
+    :stretch(0, 1),
+    :edge(:end(:radio)),
+    :edge(:begin(:radio, other)),
+    :stretch(1, 10),
+    :lost_end(:radio),
+    :edge(:begin(:radio, unnamed)),
+    :stretch(10, 15),
+  ])
+  expect ledger.shares == Shares { radio: 12, unknown: 18 }
+  expect ledger.tracker(:radio).tallies.map(one => (one.kind, one.share, one.left_out))
+    == [(unnamed, 10, 0), (other, 2, 1)]
 }

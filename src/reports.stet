@@ -1,7 +1,8 @@
 // What the worker prints: lines of one word, followed by name=value pairs.
 import ./ledger { Ledger }
 import ./shares { Shares, sum_of }
-import ./tracker { Average, Run, Tracker }
+import ./tally { Average }
+import ./tracker { Run, Tracker }
 import ./units { Charge, Time }
 
 const warm_up_turns = 10  // An average of fewer says little about what's usual.

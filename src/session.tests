@@ -1,6 +1,6 @@
 import ./reports { Status }
 import ./shares { Shares }
-import ./tracker { Average }
+import ./tally { Average }
 
 fn with_readings(text: Str) -> Session {
   var session =

@@ -27,6 +27,14 @@ pub spec fn share_of(shares: Shares, activity: Activity) -> Int {
 
 pub fn Shares.total(self) -> Charge { @turn + @refresh + @radio + @idle + @unknown }
 
+pub fn Shares.paid_by(self, activity: Activity) -> Charge {
+  match activity {
+    :turn => @turn
+    :refresh => @refresh
+    :radio => @radio
+  }
+}
+
 pub fn Shares.plus(self, other: Shares) -> Shares {
   Shares {
     turn: @turn + other.turn,
@@ -37,8 +45,9 @@ pub fn Shares.plus(self, other: Shares) -> Shares {
   }
 }
 
-// Puts the activity's share back to what it was earlier, and calls the difference unknown.
-pub fn Shares.take_back(edit self, activity: Activity, earlier: Shares) {
+// Puts the activity's share back to what it was earlier, and calls the difference unknown. Returns
+// that difference.
+pub fn Shares.take_back(edit self, activity: Activity, earlier: Shares) -> Charge {
   moved = match activity {
     :turn => replace(edit @turn, earlier.turn) - earlier.turn
     :refresh => replace(edit @refresh, earlier.refresh) - earlier.refresh
@@ -46,6 +55,7 @@ pub fn Shares.take_back(edit self, activity: Activity, earlier: Shares) {
   }
 
   @unknown += moved
+  moved
 }
 
 // A page turn encloses its refresh, so its own share is only what nothing else explains.

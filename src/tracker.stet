@@ -1,14 +1,19 @@
 // Follows the runs of one activity, and averages those that were seen from begin to end.
 import ./input { Activity }
+import ./kinds { Kind }
 import ./shares { Shares }
+import ./tally { Average, Tally }
 import ./units { Charge, Time }
+
+// The tallies of `unnamed` and `other` come first, and don't count toward the limit.
+const unnamed_at = 0
+const other_at = 1
+const max_kinds = 32
 
 // One occurrence of an activity. `drawn` is all the charge while it ran, whoever paid for it.
 pub data Run { duration: Int = 0, until: Time = 0, drawn: Shares = Shares {} }
 
 pub type State = stopped | running(Run) | spoiled  // A spoiled run goes on, but won't be averaged.
-
-pub data Average { count: Int = 0, total: Charge = 0 }
 
 pub type Tracker {
   pub readonly activity: Activity,
@@ -16,11 +21,8 @@ pub type Tracker {
   pub readonly is_in_doubt: Bool = false,  // It may have begun or ended unseen.
   pub readonly average: Average = Average {},
   pub readonly left_out: Int = 0,
-}
-
-// Rounds down.
-pub fn Average.mean(self) -> Charge? {
-  if @count > 0 { @total.floor_div(@count) } else { none }
+  pub readonly tallies: List<Tally> = [Tally { kind: kinds.unnamed }, Tally { kind: kinds.other }],
+  pub readonly current: Int = unnamed_at,  // the run's tally, or between runs that of `unnamed`
 }
 
 pub fn Tracker.new(activity: Activity) -> Tracker { Tracker { activity } }
@@ -32,10 +34,24 @@ pub fn Tracker.belief(self) -> Bool? {
   if @is_in_doubt { none } else { @is_running() }
 }
 
-pub fn Tracker.begin(edit self) {
+// The tally that the next charge or end counts under.
+pub fn Tracker.tally(self) -> read Tally { @tallies[@current] }
+
+pub fn Tracker.begin(edit self, kind: Kind) {
   @reset()
+  @current = find_or_admit(edit @tallies, kind)
   @state = :running(Run {})
 }
+
+fn find_or_admit(edit tallies: List<Tally>, kind: Kind) -> Int {
+  if tallies.find_where(known => known.kind == kind) is some(at) { return at }
+  if tallies.size - 2 >= max_kinds { return other_at }
+  tallies.push(Tally { kind })
+  tallies.size - 1
+}
+
+// Passes a change in the activity's total on to the run's kind.
+pub fn Tracker.add_to_share(edit self, charge: Charge) { @tallies[@current].share += charge }
 
 // Adds a stretch of time for which no reading is missing.
 pub fn Tracker.record(edit self, from: Time, to: Time, drawn: Shares) {
@@ -62,22 +78,31 @@ pub fn Tracker.reset(edit self) {
 
 // Stops a run whose end will never come.
 pub fn Tracker.cut_off(edit self) {
-  if @is_running() { @left_out += 1 }
-  @state = :stopped
+  if @is_running() { @leave_out() }
 }
 
 // Returns the run, if it went into the average.
 pub fn Tracker.end(edit self) -> Run? {
   @is_in_doubt = false
-  :running(run) = replace(edit @state, :stopped) else {
-    @left_out += 1
+  :running(run) = @state else {
+    @leave_out()
     return none
   }
 
-  @average = Average {
-    count: @average.count + 1,
-    total: @average.total + run.drawn.cost_of(@activity),
-  }
-
+  cost = run.drawn.cost_of(@activity)
+  @average = @average.plus(cost)
+  @tallies[@current].averaged.add(cost, run.duration)
+  @stop()
   run
+}
+
+fn Tracker.leave_out(edit self) {
+  @left_out += 1
+  @tallies[@current].left_out += 1
+  @stop()
+}
+
+fn Tracker.stop(edit self) {
+  @state = :stopped
+  @current = unnamed_at
 }
