@@ -5,6 +5,8 @@ const name_bytes = ascii_set_where(c => c is 'a'..='z' | 'A'..='Z' | '0'..='9' |
 // The name is padded with zeros, so that a marker needs no allocation.
 pub type Kind { padded: [u8; max_name_bytes] }
 
+Kind is Ordered  // This is the byte order of the names, since the padding is below every byte.
+
 pub const unnamed = pad("unnamed")  // for a run that gives no kind
 pub const other = pad("other")      // for kinds that there's no room to keep apart
 

@@ -543,3 +543,94 @@ test "a reading may last exactly 60 seconds, and a gap longer" with scenarios {
   expect replay(readings, markers, "--report-every 10m")
     == CommandResult { exit_code: 1, stdout, stderr }
 }
+
+// Readings of one second each at a steady current, with a pulse before and after each.
+fn steady_readings(seconds: Int, current: Int = 10) -> Text {
+  var readings = "pulse 1 0\n"
+  for second in 1..=seconds {
+    end = second * 1_000_000
+    readings.add("{end - 1_000_000} {end} {current}\npulse {second + 1} {end}\n")
+  }
+
+  readings
+}
+
+test "each kind has a line after its activity's average" with scenarios {
+  readings = """
+    pulse 1 0
+    0 1000000 10
+    pulse 2 1000000
+    1000000 2000000 20
+    pulse 3 2000000
+    2000000 3000000 10
+    pulse 4 3000000
+
+    """
+  markers = """
+    1 5000000 pulse 1
+    1 5101000 begin turn text
+    1 5202000 begin refresh partial
+    1 5404000 end turn
+    1 5404000 end refresh
+    1 6010000 pulse 2
+    1 6111000 begin turn flash
+    1 6212000 begin refresh full
+    1 6616000 begin radio
+    1 6818000 end turn
+    1 6818000 end refresh
+    1 6919000 end radio
+    1 7020000 pulse 3
+    1 7121000 begin turn text
+    1 7323000 begin refresh partial
+    1 7626000 end turn
+    1 7626000 end refresh
+    1 7727000 begin turn
+    1 7828000 end turn
+    1 8030000 pulse 4
+
+    """
+  stdout = """
+    average at_us=3000000 activity=turn count=4 left_out=0 mean_pc=5750000
+    kind at_us=3000000 activity=turn kind=flash count=1 left_out=0 share_pc=2000000 mean_pc=14000000 min_pc=14000000 max_pc=14000000 recent_pc=14000000 mean_us=700000
+    kind at_us=3000000 activity=turn kind=text count=2 left_out=0 share_pc=3000000 mean_pc=4000000 min_pc=3000000 max_pc=5000000 recent_pc=4000000 mean_us=400000
+    kind at_us=3000000 activity=turn kind=unnamed count=1 left_out=0 share_pc=1000000 mean_pc=1000000 min_pc=1000000 max_pc=1000000 recent_pc=1000000 mean_us=100000
+    average at_us=3000000 activity=refresh count=3 left_out=0 mean_pc=5000000
+    kind at_us=3000000 activity=refresh kind=full count=1 left_out=0 share_pc=10000000 mean_pc=10000000 min_pc=10000000 max_pc=10000000 recent_pc=10000000 mean_us=600000
+    kind at_us=3000000 activity=refresh kind=partial count=2 left_out=0 share_pc=5000000 mean_pc=2500000 min_pc=2000000 max_pc=3000000 recent_pc=2500000 mean_us=250000
+    average at_us=3000000 activity=radio count=1 left_out=0 mean_pc=4000000
+    health at_us=3000000 missing_us=0 merged_readings=0 restarts=0 unmatched_pulses=0 rejected_windows=0
+    final at_us=3000000 measured_pc=40000000 turn_pc=6000000 refresh_pc=15000000 radio_pc=4000000 idle_pc=15000000 unknown_pc=0 waiting_pc=0
+
+    """
+  expect replay(readings, markers) == CommandResult { stdout }
+}
+
+test "a running report has the share of a run that's still going" with scenarios {
+  markers = """
+    1 0 pulse 1
+    1 500000 begin radio download
+    1 1000000 pulse 2
+    1 2000000 pulse 3
+    1 3000000 pulse 4
+    1 4000000 pulse 5
+    1 4500000 end radio
+    1 5000000 pulse 6
+
+    """
+  stdout = """
+    average at_us=3000000 activity=turn count=0 left_out=0
+    average at_us=3000000 activity=refresh count=0 left_out=0
+    average at_us=3000000 activity=radio count=0 left_out=0
+    kind at_us=3000000 activity=radio kind=download count=0 left_out=0 share_pc=15000000
+    health at_us=3000000 missing_us=0 merged_readings=0 restarts=0 unmatched_pulses=0 rejected_windows=0
+    totals at_us=3000000 measured_pc=30000000 turn_pc=0 refresh_pc=0 radio_pc=15000000 idle_pc=5000000 unknown_pc=0 waiting_pc=10000000
+    average at_us=5000000 activity=turn count=0 left_out=0
+    average at_us=5000000 activity=refresh count=0 left_out=0
+    average at_us=5000000 activity=radio count=1 left_out=0 mean_pc=40000000
+    kind at_us=5000000 activity=radio kind=download count=1 left_out=0 share_pc=40000000 mean_pc=40000000 min_pc=40000000 max_pc=40000000 recent_pc=40000000 mean_us=4000000
+    health at_us=5000000 missing_us=0 merged_readings=0 restarts=0 unmatched_pulses=0 rejected_windows=0
+    final at_us=5000000 measured_pc=50000000 turn_pc=0 refresh_pc=0 radio_pc=40000000 idle_pc=10000000 unknown_pc=0 waiting_pc=0
+
+    """
+  expect replay(steady_readings(5), markers, "--report-every 3s") == CommandResult { stdout }
+}

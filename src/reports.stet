@@ -1,7 +1,9 @@
 // What the worker prints: lines of one word, followed by name=value pairs.
+import ./input { Activity }
+import ./kinds
 import ./ledger { Ledger }
 import ./shares { Shares, sum_of }
-import ./tally { Average }
+import ./tally { Average, Tally }
 import ./tracker { Run, Tracker }
 import ./units { Charge, Time }
 
@@ -81,7 +83,11 @@ fn status_lines(title: Str, status: Status) -> Text {
   Status { at, measured, waiting, trackers, health, .. } = status
   Shares { turn, refresh, radio, idle, unknown } = status.shares
   var text = ""
-  for each_tracker in trackers { text.add(average_line(at, each_tracker)) }
+  for runs in trackers {
+    text.add(average_line(at, runs))
+    for listed in listed_tallies(runs) { text.add(kind_line(at, runs.activity, listed)) }
+  }
+
   text.add("health at_us={at} missing_us={health.missing_us}")
   text.add(" merged_readings={health.merged_readings} restarts={health.restarts}")
   text.add(" unmatched_pulses={health.unmatched_pulses}")
@@ -96,4 +102,21 @@ fn average_line(at: Time, runs: Tracker) -> Text {
   doubt = if runs.is_in_doubt { " in_doubt=1" } else { "" }
   "average at_us={at} activity={runs.activity.name} count={runs.average.count}"
     + " left_out={runs.left_out}{mean}{doubt}\n"
+}
+
+// The tallies that get a line, in the order of their lines.
+fn listed_tallies(runs: Tracker) -> List<Tally> {
+  var listed = runs.tallies.filter(one => not one.is_blank())
+  if listed.all(one => one.kind == kinds.unnamed) { return [] }
+  listed.sort_by(one => one.kind)
+  listed
+}
+
+fn kind_line(at: Time, activity: Activity, listed: Tally) -> Text {
+  Tally { kind, share, left_out, averaged } = listed
+  start = "kind at_us={at} activity={activity.name} kind={kind.name()}"
+    + " count={averaged.average.count} left_out={left_out} share_pc={share}"
+  mean = averaged.average.mean() else return "{start}\n"
+  "{start} mean_pc={mean} min_pc={averaged.lowest} max_pc={averaged.highest}"
+    + " recent_pc={averaged.recent_mean()} mean_us={averaged.mean_us()}\n"
 }

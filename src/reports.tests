@@ -25,3 +25,26 @@ test "an activity's line says if it's in doubt" {
   radio.doubt()
   expect average_line(5, radio) == "average at_us=5 activity=radio count=0 left_out=0 in_doubt=1\n"
 }
+
+// Begins a run of each kind, and leaves the last one going with this share.
+fn listed_names(names: [Str], share: Charge) -> List<Text> {
+  var radio = Tracker(:radio)
+  for name in names {
+    radio.begin(kinds.Kind.from_name(name) else panic("the name is sound"))
+  }
+
+  radio.add_to_share(share)
+  listed_tallies(radio).map(listed => listed.kind.name())
+}
+
+test "kinds are listed in byte order, and a name comes before those that extend it" {
+  expect listed_names(["z", "unnamed", "a-", "other", "_", "a", "B", "9", "10", "-"], 1)
+    == ["-", "10", "9", "B", "_", "a", "a-", "other", "unnamed", "z"]
+}
+
+test "a kind with nothing to show has no line, and nor has unnamed by itself" {
+  expect listed_names(["unnamed"], 5).is_empty()
+  expect listed_names(["unnamed", "scan"], 0).is_empty()
+  expect listed_names(["unnamed", "scan"], each(-1, 1)) == ["scan", "unnamed"]
+  expect listed_names(["other", "scan"], 0) == ["other"]
+}

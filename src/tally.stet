@@ -41,6 +41,10 @@ pub fn Runs.recent_mean(self) -> Charge { @recent.sum().floor_div(@recent.size) 
 
 pub fn Runs.mean_us(self) -> Int { @total_us.floor_div(@average.count) }
 
+pub fn Tally.is_blank(self) -> Bool {
+  @averaged.average.count == 0 and @left_out == 0 and @share == 0
+}
+
 test "the figures are those of a plain list of the runs" (drawn: List<(i32, u16)>) {
   var runs = Runs {}, costs = List<Int>(), total_us = 0
   for (cost, duration) in drawn + drawn + drawn {
