@@ -272,10 +272,11 @@ fn apply_events(
       }
     }
 
-    earlier = books.tracker(:turn).average
+    kind = books.tracker(:turn).tally().kind
+    earlier = books.tracker(:turn).tally().averaged.average
     if books.apply(event) is some(run)
         and event is :edge(:end(:turn))
-        and reports.as_costly(run, earlier, costly) is some(turn) {
+        and reports.as_costly(run, kind, earlier, costly) is some(turn) {
       news.push(:costly(turn))
     }
   }

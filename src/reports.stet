@@ -1,6 +1,6 @@
 // What the worker prints: lines of one word, followed by name=value pairs.
 import ./input { Activity }
-import ./kinds
+import ./kinds { Kind }
 import ./ledger { Ledger }
 import ./shares { Shares, sum_of }
 import ./tally { Average, Tally }
@@ -11,7 +11,7 @@ const warm_up_turns = 10  // An average of fewer says little about what's usual.
 
 pub type CostlyPercent = i32 where it >= 100
 
-pub data CostlyTurn { run: Run, mean: Charge }
+pub data CostlyTurn { run: Run, kind: Kind, mean: Charge }
 
 // Counts of what went wrong, which explain unknown charge and runs that were left out.
 pub data Health {
@@ -45,14 +45,14 @@ pub fn status_of(books: Ledger, at: Time, health: Health) -> Status {
   }
 }
 
-// Compares a page turn with the ones before it, so that it can't hide by raising the average.
-pub fn as_costly(run: Run, earlier: Average, threshold: CostlyPercent) -> CostlyTurn? {
+// Compares a page turn with earlier ones of its kind, so that it can't hide by raising the average.
+pub fn as_costly(run: Run, kind: Kind, earlier: Average, threshold: CostlyPercent) -> CostlyTurn? {
   claim (result is not none)
     == (earlier.count >= 10
       and earlier.total >= earlier.count
       and 100 * sum_of(run.drawn) > threshold * (earlier.total / earlier.count))
   claim if result is some(turn) {
-    turn.run == run and turn.mean == earlier.total / earlier.count
+    turn.run == run and turn.kind == kind and turn.mean == earlier.total / earlier.count
   }
 
   // Rounding never makes an average turn, or a cheaper one, look costly.
@@ -60,7 +60,7 @@ pub fn as_costly(run: Run, earlier: Average, threshold: CostlyPercent) -> Costly
 
   mean = try earlier.mean()
   if earlier.count < warm_up_turns or mean <= 0 { return none }
-  if run.drawn.total() * 100 > mean * threshold { CostlyTurn { run, mean } } else { none }
+  if run.drawn.total() * 100 > mean * threshold { CostlyTurn { run, kind, mean } } else { none }
 }
 
 pub fn Report.lines(self) -> Text {
@@ -74,9 +74,10 @@ pub fn Report.lines(self) -> Text {
 fn costly_line(turn: CostlyTurn) -> Text {
   Run { duration, until, drawn } = turn.run
   unknown = if drawn.unknown != 0 { " unknown_pc={drawn.unknown}" } else { "" }
+  kind = if turn.kind != kinds.unnamed { " kind={turn.kind.name()}" } else { "" }
   "costly at_us={until - duration} duration_us={duration} charge_pc={drawn.total()}"
     + " mean_pc={turn.mean} turn_pc={drawn.turn} refresh_pc={drawn.refresh} radio_pc={drawn.radio}"
-    + "{unknown}\n"
+    + "{unknown}{kind}\n"
 }
 
 fn status_lines(title: Str, status: Status) -> Text {

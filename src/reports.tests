@@ -1,5 +1,5 @@
 fn is_costly(charge: Charge, earlier: Average) -> Bool {
-  as_costly(Run { drawn: Shares { refresh: charge } }, earlier, 150) is not none
+  as_costly(Run { drawn: Shares { refresh: charge } }, kinds.unnamed, earlier, 150) is not none
 }
 
 expect is_costly(151, Average { count: 10, total: 1000 })
@@ -9,15 +9,21 @@ expect not is_costly(999, Average { count: 10, total: -1000 })  // The battery i
 
 test "a costly turn's line says when it began, and where its charge went" {
   run = Run { duration: 30, until: 100, drawn: Shares { turn: 1, refresh: 20, radio: 300 } }
-  expect Report.costly(CostlyTurn { run, mean: 25 }).lines()
+  expect Report.costly(CostlyTurn { run, kind: kinds.unnamed, mean: 25 }).lines()
     == "costly at_us=70 duration_us=30 charge_pc=321 mean_pc=25 turn_pc=1 refresh_pc=20 radio_pc=300\n"
 }
 
 test "a costly turn's parts add up even if it's unknown who drew some of it" {
   run = Run { duration: 30, until: 100, drawn: Shares { turn: 1, unknown: 50 } }
-  expect Report.costly(CostlyTurn { run, mean: 25 })
+  expect Report.costly(CostlyTurn { run, kind: kinds.unnamed, mean: 25 })
     .lines()
     .ends_with(" charge_pc=51 mean_pc=25 turn_pc=1 refresh_pc=0 radio_pc=0 unknown_pc=50\n")
+}
+
+test "a costly turn's kind comes last on its line" {
+  run = Run { duration: 30, until: 100, drawn: Shares { turn: 1, unknown: 50 } }
+  line = costly_line(CostlyTurn { run, kind: kinds.other, mean: 25 })
+  expect line.ends_with(" unknown_pc=50 kind=other\n")
 }
 
 test "an activity's line says if it's in doubt" {
