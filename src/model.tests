@@ -2,7 +2,7 @@
 import random
 import ./input { Activity }
 import ./join { Settings }
-import ./reports { Status }
+import ./reports { Report, Status }
 import ./session { Session }
 
 const tick_us = 100
@@ -31,6 +31,13 @@ data Tick {
   fault: Fault?,
   fault_dice: u8,
   unended: Activity,  // whose end is lost
+  kind_dice: u8,
+}
+
+// What this tick's begins give as their kind. A few kinds are common, and over 32 are rare.
+fn Tick.kind(self) -> Text {
+  common = ["", "text", "", "text", "", "text", "unnamed", "other"]
+  if @kind_dice < 128 { common[Int(@kind_dice) % 8] } else { "K{@kind_dice}" }
 }
 
 fn Tick.has(self, fault: Fault) -> Bool { @fault == fault and @fault_dice % 3 == 1 }
@@ -110,13 +117,14 @@ fn write_lines(ticks: [Tick]) -> List<Lines> {
       }
 
       if tick.loses_end(running.keys()) {
-        lines.device.add("{boot} {device_time} begin {tick.unended.name}\n")
+        lines.device.add("{boot} {device_time} begin {tick.unended.name} {tick.kind()}\n")
       }
 
       for position, activity in tick.toggles {
-        verb = if toggle(edit running, activity) { "begin" } else { "end" }
+        is_begin = toggle(edit running, activity)
         name = if tick.damages_toggle(position) { "?" } else { "{activity.name}" }
-        lines.device.add("{boot} {device_time} {verb} {name}\n")
+        edge = if is_begin { "begin {name} {tick.kind()}" } else { "end {name}" }
+        lines.device.add("{boot} {device_time} {edge}\n")
       }
 
       device_time += tick.pace
@@ -136,9 +144,9 @@ fn ticks_to_settle(ticks: [Tick]) -> Int {
   longest_reading + if has_misses { 2 * longest } else { longest }
 }
 
-data Costly { start: Int, end: Int, charge: i128, mean: i128 }
+data Costly { start: Int, end: Int, kind: Text, charge: i128, mean: i128 }
 
-data Output { status: Status, costly: List<Costly> }
+data Output { status: Status, costly: List<Costly>, markers_used: Int }
 
 fn run_worker(ticks: [Tick], delay_ticks: Int, wait_ticks: Int, capacity: Int = 1000) -> Output {
   wait = 1us * (wait_ticks * tick_us)
@@ -155,31 +163,60 @@ fn run_worker(ticks: [Tick], delay_ticks: Int, wait_ticks: Int, capacity: Int = 
   costly = state.join.take_reports().filter_map(report => {
     :costly(turn) = report else return none
     start = turn.run.until - turn.run.duration
-    Costly { start, end: turn.run.until, charge: turn.run.drawn.total(), mean: turn.mean }
+    kind = turn.kind.name()
+    Costly { start, end: turn.run.until, kind, charge: turn.run.drawn.total(), mean: turn.mean }
   })
 
-  Output { status, costly }
+  Output { status, costly, markers_used: state.markers_used }
 }
+
+// The lists are of the runs that belong in the kind's average.
+data KindTruth { share: Int = 0, costs: List<Int> = [], lengths: List<Int> = [] }
 
 data Truth {
   drawn: Map<Text, Int> = Map(),            // by payer's name, what each really drew
   charges: Map<Text, Int> = Map(),          // the same, as far as the logs can tell
   costs: Map<Activity, List<Int>> = Map(),  // of the runs that belong in each average
   costly: List<Costly> = [],
+  kept_apart: Map<Activity, List<Text>> = Map(),
+  by_kind: Map<(Activity, Text), KindTruth> = Map(),
 }
 
 // `paid` is what the run has added to its own activity's total.
-data OpenRun { start: Int, cost: Int = 0, paid: Int = 0, has_damaged_line: Bool = false }
+data OpenRun {
+  start: Int,
+  kind: Text,
+  cost: Int = 0,
+  paid: Int = 0,
+  has_damaged_line: Bool = false,
+}
+
+fn Truth.see_sound_begin(edit self, activity: Activity, given: Str) {
+  edit kept = @kept_apart.get_or_insert(activity, [])
+  if given is not ("" | "unnamed" | "other") and kept.size < 32 { kept.push_unique(given) }
+}
+
+fn Truth.kind_of(self, activity: Activity, given: Str) -> Text {
+  if given is "" | "unnamed" { return "unnamed" }
+  if @kept_apart.get(activity) is some(kept) and kept.has(given) { given } else { "other" }
+}
+
+fn Truth.add_share(edit self, activity: Activity, kind: Str, charge: Int) {
+  @by_kind.get_or_insert((activity, kind), KindTruth {}).share += charge
+}
 
 fn Truth.add_run(edit self, activity: Activity, run: OpenRun, end: Int) {
-  earlier = @costs_of(activity)
+  edit alike = @by_kind.get_or_insert((activity, run.kind), KindTruth {})
+  earlier = alike.costs
   if activity is :turn and earlier.size >= 10 {
     mean = earlier.sum() / earlier.size
     if mean > 0 and 2 * run.cost > 3 * mean {
-      @costly.push(Costly { start: run.start, end, charge: run.cost, mean })
+      @costly.push(Costly { start: run.start, end, kind: run.kind, charge: run.cost, mean })
     }
   }
 
+  alike.costs.push(run.cost)
+  alike.lengths.push(end - run.start)
   @costs.get_or_insert(activity, []).push(run.cost)
 }
 
@@ -269,13 +306,13 @@ fn Observer.see_restart(edit self) {
   if not @is_last_line_damaged { @doubted.clear() }
 }
 
-fn Observer.see_toggle(edit self, activity: Activity, is_placed: Bool) {
+fn Observer.see_toggle(edit self, activity: Activity, given: Str, is_placed: Bool) {
   @is_last_line_damaged = false
   @doubted.swap_remove(activity)
   if @open.swap_remove(activity) is some(run) {
     if is_placed and not @spoiled.has(activity) { @truth.add_run(activity, run, @now) }
   } else {
-    @open[activity] = OpenRun { start: @now }
+    @open[activity] = OpenRun { start: @now, kind: @truth.kind_of(activity, given) }
     @spoiled.swap_remove(activity)
     if activity is not :turn and @doubted.any(other => other is not :turn) {
       @spoiled.add(activity)
@@ -283,13 +320,15 @@ fn Observer.see_toggle(edit self, activity: Activity, is_placed: Bool) {
   }
 }
 
-fn Observer.see_second_begin(edit self, activity: Activity, is_placed: Bool) {
+fn Observer.see_second_begin(edit self, activity: Activity, given: Str, is_placed: Bool) {
   if @open.swap_remove(activity) is some(run) and not run.has_damaged_line {
     @truth.charges.get_or_insert(activity.name, 0) -= run.paid
     @truth.charges.get_or_insert("unknown", 0) += run.paid
+    @truth.add_share(activity, run.kind, -run.paid)
   }
 
-  @see_toggle(activity, is_placed)
+  @truth.see_sound_begin(activity, given)
+  @see_toggle(activity, given, is_placed)
   @named.add(activity)
 }
 
@@ -306,7 +345,10 @@ fn Observer.see_charge(edit self, charge: Int, is_placed: Bool) {
 
   for activity in running {
     @open[activity].cost += if activity is :turn { charge } else { charge / payers.size }
-    if is_known and payers.has(activity.name) { @open[activity].paid += charge / payers.size }
+    if is_known and payers.has(activity.name) {
+      @open[activity].paid += charge / payers.size
+      @truth.add_share(activity, @open[activity].kind, charge / payers.size)
+    }
   }
 }
 
@@ -323,11 +365,15 @@ fn work_out(ticks: [Tick]) -> Truth {
 
     if tick.has(:restart) { observer.see_restart() }
     if tick.loses_end(observer.open.keys()) {
-      observer.see_second_begin(tick.unended, is_placed[i])
+      observer.see_second_begin(tick.unended, tick.kind(), is_placed[i])
     }
 
     for position, activity in tick.toggles {
-      observer.see_toggle(activity, is_placed[i])
+      if not observer.open.has(activity) and not tick.damages_toggle(position) {
+        observer.truth.see_sound_begin(activity, tick.kind())
+      }
+
+      observer.see_toggle(activity, tick.kind(), is_placed[i])
       if tick.damages_toggle(position) {
         observer.see_damage()
       } else {
@@ -348,6 +394,42 @@ fn Truth.charge(self, payer: Str) -> Int { @charges.get(payer) else 0 }
 
 fn Truth.costs_of(self, activity: Activity) -> List<Int> { @costs.get(activity) else [] }
 
+// The kind of each run that these lines show, averaged or not.
+fn Truth.logged_runs(self, activity: Activity, log: [Str]) -> List<Text> {
+  var runs = List<Text>(), begun_in_boot = ""
+  for line in log {
+    words = line.words().list()
+    if words.get(3) != activity.name { continue }
+    if words[2] == "begin" {
+      runs.push(@kind_of(activity, words.get(4) else ""))
+      begun_in_boot = words[0]
+    } else if replace(edit begun_in_boot, "") != words[0] {
+      runs.push("unnamed")
+    }
+  }
+
+  runs
+}
+
+fn mean_of(values: [Int]) -> Int { values.sum().floor_div(values.size) }
+
+// `log` is the part of the device's log that was read before the run ended.
+fn Truth.final_kind_lines(self, at: Int, activity: Activity, log: [Str]) -> List<Text> {
+  runs = @logged_runs(activity, log)
+  if runs.all(kind => kind == "unnamed") { return [] }
+  Set.of(runs).keys().sorted().map(kind => {
+    KindTruth { share, costs, lengths } = (@by_kind.get((activity, kind)) else KindTruth {})
+    var line = "kind at_us={at} activity={activity.name} kind={kind} count={costs.size}"
+    line.add(" left_out={runs.count(logged => logged == kind) - costs.size} share_pc={share}")
+    if (costs.min(), costs.max()) is (some(lowest), some(highest)) {
+      line.add(" mean_pc={mean_of(costs)} min_pc={lowest} max_pc={highest}")
+      line.add(" recent_pc={mean_of(costs.last_items(20))} mean_us={mean_of(lengths)}")
+    }
+
+    line
+  })
+}
+
 // A run ends once the bench's last pulse is paired, so a second begin after that may go unread.
 fn without_last_losses(take ticks: List<Tick>) -> List<Tick> {
   last_pulse = windows(ticks).last()?.1 else 0
@@ -362,7 +444,7 @@ fn expect_exact(pattern: [Tick], lateness: u8) {
   ticks = without_last_losses(steadied(pattern))
   truth = work_out(ticks)
   delay = Int(lateness) % 25
-  Output { status, costly } = run_worker(ticks, delay, delay + ticks_to_settle(ticks))
+  Output { status, costly, markers_used } = run_worker(ticks, delay, delay + ticks_to_settle(ticks))
   expect status.measured == truth.charges.values().sum()
   expect status.shares.turn == truth.charge("turn") and status.shares.idle == truth.charge("idle")
   expect status.shares.refresh == truth.charge("refresh")
@@ -373,6 +455,14 @@ fn expect_exact(pattern: [Tick], lateness: u8) {
     costs = truth.costs_of(runs.activity)
     expect runs.average.count == costs.size and runs.average.total == costs.sum()
   }
+
+  log = write_lines(ticks).map(lines => lines.device).join("")
+  log_lines = log.lines()
+  report = Report.final(status).lines()
+  expect report.lines().filter(line => line.starts_with("kind ")).map(line => copy line)
+    == Activity.all.flat_map(activity => {
+      truth.final_kind_lines(status.at, activity, log_lines[..markers_used])
+    })
 }
 
 fn expect_safe_under_pressure(pattern: [Tick], lateness: u8) {
@@ -427,7 +517,7 @@ test "nobody is charged more than it really drew, however damaged or late the lo
 // Generated lists are too short and too full of faults to get past the first ten page turns.
 fn long_run(seed: u64) -> List<Tick> {
   var rng = random.new(seed)
-  List.filled_by(400, _ => Tick {
+  List.filled_by(800, _ => Tick {
     current: i8(rng.between(-10, 100)),
     extends_reading: rng.chance(0.5),
     pace: rng.between(89, 111),
@@ -435,6 +525,7 @@ fn long_run(seed: u64) -> List<Tick> {
     fault: if rng.chance(0.06) { rng.choice(Fault.all) } else { none },
     fault_dice: 1,
     unended: Activity.all[rng.below(3)],
+    kind_dice: u8(rng.below(256)),
   })
 }
 
@@ -454,12 +545,18 @@ test "long runs do have costly turns, unknown charge and runs of every activity"
   expect Activity.all.all(activity => truth.costs_of(activity).size > 10)
 }
 
+test "long runs do have too many kinds, and costly turns of several" {
+  truth = work_out(steadied(long_run(each(1, 2, 3))))
+  expect truth.kept_apart.values().map(kept => kept.size) == [32, 32, 32]
+  expect Set.of(truth.costly.map(turn => turn.kind)).size > 1
+}
+
 // Each moves its clock or its number by a little, which may be backward.
 type Noise =
   | reading(gap: i8, length: u8, current: i32)
   | bench_pulse(step: i8, offset: i8)
   | device_pulse(step: i8, offset: i8)
-  | edge(begins: Bool, Activity, offset: i8)
+  | edge(begins: Bool, Activity, kind: u8, offset: i8)
   | restart
   | garbage(List<u8>)
 
@@ -490,9 +587,11 @@ test "the books balance whatever the two sides write" (noise: List<Noise>) {
         device_number += 1 + Int(step) % 3
         device.extend("{boot} {now + Int(offset)} pulse {device_number}\n")
       }
-      :edge(begins, activity, offset) => device.extend(
-        "{boot} {now + Int(offset)} {if begins { "begin" } else { "end" }} {activity.name}\n"
-      )
+      :edge(begins, activity, kind, offset) => {
+        name = ["", "a", "b"][Int(kind) % 3]
+        edge = if begins { "begin {activity.name} {name}" } else { "end {activity.name}" }
+        device.extend("{boot} {now + Int(offset)} {edge}\n")
+      }
       :restart => boot += 1
       :garbage(bytes) => device = bytes
     }
@@ -503,6 +602,9 @@ test "the books balance whatever the two sides write" (noise: List<Noise>) {
     for report in state.join.take_reports() {
       if report is :running(status) {
         expect status.shares.total() + status.waiting == status.measured
+        for runs in status.trackers {
+          expect runs.tallies.sum(one => one.share) == status.shares.paid_by(runs.activity)
+        }
       }
     }
   }
