@@ -252,6 +252,11 @@ fn apply_events(
     }
   }
 
+  // No doubt is made up.
+  claim every activity: Activity {
+    if books.doubts(activity) { (old books).doubts(activity) or events.has(:doubt(activity)) }
+  }
+
   for done, event in events {
     invariant if events.get(done + done % 2) is some(:stretch(from, _)) {
       books.can_go_on_from(from)

@@ -1,6 +1,7 @@
 // The books: every reading goes in, waits in the buffer, and comes out as someone's share.
 import ./buffer { Buffer, Capacity }
 import ./input { Activity, Reading }
+import ./kinds
 import ./shares { Running, Shares, share_of, sum_of }
 import ./timeline { Event, begins }
 import ./tracker { Run, Tracker }
@@ -17,6 +18,11 @@ pub type Ledger {
   // Every picocoulomb is in exactly one share, or is still waiting.
   claim @measured == sum_of(@shares) + @buffer.charge
   claim every activity: Activity { @trackers[Int(activity)].activity == activity }
+
+  // An activity's share is divided exactly among its kinds.
+  claim every activity: Activity {
+    share_of(@shares, activity) == @trackers[Int(activity)].kinds_share()
+  }
 
   // Neither the buffer nor an unspoiled run has a microsecond that the bench didn't measure.
   claim every time: Int {
@@ -116,6 +122,28 @@ pub fn Ledger.apply(edit self, event: Event) -> Run? {
     }
   }
 
+  // A run has the kind of its begin for as long as it goes on.
+  claim if event is :edge(:begin(activity, kind)) {
+    @tracker(activity).tally().kind
+      == if (old self).tracker(activity).has_place_for(kind) { kind } else { kinds.other }
+  }
+
+  claim every activity: Activity {
+    if @tracker(activity).is_running() and not begins(event, activity) {
+      @tracker(activity).current == (old self).tracker(activity).current
+    }
+  }
+
+  // No run touches another kind's figures, and one that's left out touches none of its own costs.
+  claim every activity: Activity {
+    @tracker(activity).spares_other_kinds((old self).tracker(activity))
+  }
+
+  claim every activity: Activity {
+    (event == :edge(:end(activity)) and (old self).is_unspoiled(activity))
+      or @tracker(activity).keeps_costs((old self).tracker(activity))
+  }
+
   // Only a new begin makes up for a spoiled run.
   claim every activity: Activity {
     if @is_unspoiled(activity) and not begins(event, activity) { (old self).is_unspoiled(activity) }
@@ -191,7 +219,11 @@ pub fn Ledger.apply(edit self, event: Event) -> Run? {
       @trackers[Int(activity)].begin(kind)
     }
     :edge(:end(activity)) => return @trackers[Int(activity)].end()
-    :unknown_time => for edit each_tracker in @trackers { each_tracker.spoil() }
+    :unknown_time => for done, edit each_tracker in @trackers {
+      invariant every i in 0..done { @trackers[i].state is not :running(_) }
+
+      each_tracker.spoil()
+    }
     :doubt(activity) => @trackers[Int(activity)].doubt()
     :lost_end(activity) => if @tracker(activity).belief() == true {
       moved = @shares.take_back(activity, @shares_at_begin[Int(activity)])
@@ -205,6 +237,27 @@ pub fn Ledger.apply(edit self, event: Event) -> Run? {
 
 fn Ledger.settle(edit self, from: Time, to: Time) {
   proved require @can_go_on_from(from)
+  claim every first: Int, last: Int {
+    if (old @buffer).lies_within(first, last) { @buffer.lies_within(first, last) }
+  }
+
+  claim every time: Int {
+    if @buffer.covers(time) { (old @buffer).covers(time) }
+  }
+
+  claim every activity: Activity {
+    if @tracker(activity).state is :running(run) {
+      (old self).tracker(activity).state is :running(earlier)
+        and run.until == to
+        and run.duration == earlier.duration + to - from
+        and every time in from..to { (old @buffer).covers(time) }
+    }
+  }
+
+  claim every activity: Activity {
+    @tracker(activity).spares_other_kinds((old self).tracker(activity))
+      and @tracker(activity).keeps_costs((old self).tracker(activity))
+  }
 
   running = Running {
     turn: @tracker(:turn).belief(),
@@ -228,8 +281,16 @@ fn Ledger.settle(edit self, from: Time, to: Time) {
 
 pub fn Ledger.finish(edit self) {
   claim sum_of(@shares) == old @measured and @measured == old @measured
+  claim every activity: Activity { not @tracker(activity).is_running() }
+  claim every activity: Activity { @doubts(activity) == (old self).doubts(activity) }
   claim every activity: Activity {
     @tracker(activity).average == (old self).tracker(activity).average
+      and @tracker(activity).spares_other_kinds((old self).tracker(activity))
+      and @tracker(activity).keeps_costs((old self).tracker(activity))
+  }
+
+  claim every first: Int, last: Int {
+    if (old @buffer).lies_within(first, last) { @buffer.lies_within(first, last) }
   }
 
   @give_up_before(units.end_of_time)

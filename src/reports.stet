@@ -2,7 +2,7 @@
 import ./input { Activity }
 import ./kinds { Kind }
 import ./ledger { Ledger }
-import ./shares { Shares, sum_of }
+import ./shares { Shares, share_of, sum_of }
 import ./tally { Average, Tally }
 import ./tracker { Run, Tracker }
 import ./units { Charge, Time }
@@ -31,6 +31,7 @@ pub type Status {
   pub readonly health: Health,
 }
   claim @measured == sum_of(@shares) + @waiting
+  claim every runs in @trackers { share_of(@shares, runs.activity) == runs.kinds_share() }
 
 pub type Report = costly(CostlyTurn) | running(Status) | final(Status)
 
@@ -107,6 +108,13 @@ fn average_line(at: Time, runs: Tracker) -> Text {
 
 // The tallies that get a line, in the order of their lines.
 fn listed_tallies(runs: Tracker) -> List<Tally> {
+  claim result.is_empty() == runs.tallies.all(one => one.kind == kinds.unnamed or one.is_blank())
+  claim if not result.is_empty() {
+    result.sum(one => one.share) == runs.kinds_share()
+      and result.sum(one => one.averaged.average.count) == runs.average.count
+      and result.sum(one => one.left_out) == runs.left_out
+  }
+
   var listed = runs.tallies.filter(one => not one.is_blank())
   if listed.all(one => one.kind == kinds.unnamed) { return [] }
   listed.sort_by(one => one.kind)

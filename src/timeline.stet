@@ -169,6 +169,7 @@ pub fn Timeline.add(edit self, entry: Entry) {
 pub fn Timeline.finish(edit self) {
   proved require @events.is_empty()
   claim if (old self).opened_at() is none { @events.is_empty() } else { are_abandoned(@events) }
+  claim every event in @events { event is not :doubt(_) }
 
   @abandon_window()
 }

@@ -24,6 +24,41 @@ pub type Tracker {
   pub readonly tallies: List<Tally> = [Tally { kind: kinds.unnamed }, Tally { kind: kinds.other }],
   pub readonly current: Int = unnamed_at,  // the run's tally, or between runs that of `unnamed`
 }
+  // Each run that's counted is in exactly one tally.
+  claim @average.count == @tallies.sum(one => one.averaged.average.count)
+  claim @left_out == @tallies.sum(one => one.left_out)
+
+  // No kind has two tallies, and no log can make more than 32 besides the first two.
+  claim every i in 0..@tallies.size, j in 0..i { @tallies[i].kind != @tallies[j].kind }
+  claim 2 <= @tallies.size <= 34 and 0 <= @current < @tallies.size
+  claim @tallies[unnamed_at].kind == kinds.unnamed and @tallies[other_at].kind == kinds.other
+
+  // An end with no begin can't count under the kind of an earlier run.
+  claim if @state is :stopped { @current == unnamed_at }
+
+pub spec fn Tracker.kinds_share(self) -> Int { @tallies.sum(one => one.share) }
+
+pub spec fn Tracker.has_place_for(self, kind: Kind) -> Bool {
+  @tallies.size < 34 or any one in @tallies { one.kind == kind }
+}
+
+// Whether nothing but the current run's tally has changed since `earlier`. A new one is empty.
+pub spec fn Tracker.spares_other_kinds(self, earlier: Tracker) -> Bool {
+  @tallies.size >= earlier.tallies.size and every i, one in @tallies {
+    if i == earlier.current {
+      one.kind == earlier.tallies[i].kind
+    } else if i < earlier.tallies.size {
+      one == earlier.tallies[i]
+    } else {
+      one.is_blank()
+    }
+  }
+}
+
+// Whether every kind that `earlier` had still has the same means, lowest and highest.
+pub spec fn Tracker.keeps_costs(self, earlier: Tracker) -> Bool {
+  every i, one in earlier.tallies { i < @tallies.size and @tallies[i].averaged == one.averaged }
+}
 
 pub fn Tracker.new(activity: Activity) -> Tracker { Tracker { activity } }
 
@@ -38,6 +73,9 @@ pub fn Tracker.belief(self) -> Bool? {
 pub fn Tracker.tally(self) -> read Tally { @tallies[@current] }
 
 pub fn Tracker.begin(edit self, kind: Kind) {
+  claim @tally().kind == if (old self).has_place_for(kind) { kind } else { kinds.other }
+  claim @spares_other_kinds(old self) and @keeps_costs(old self)
+
   @reset()
   @current = find_or_admit(edit @tallies, kind)
   @state = :running(Run {})
@@ -51,7 +89,12 @@ fn find_or_admit(edit tallies: List<Tally>, kind: Kind) -> Int {
 }
 
 // Passes a change in the activity's total on to the run's kind.
-pub fn Tracker.add_to_share(edit self, charge: Charge) { @tallies[@current].share += charge }
+pub fn Tracker.add_to_share(edit self, charge: Charge) {
+  claim @kinds_share() == (old self).kinds_share() + charge
+  claim @spares_other_kinds(old self) and @keeps_costs(old self)
+
+  @tallies[@current].share += charge
+}
 
 // Adds a stretch of time for which no reading is missing.
 pub fn Tracker.record(edit self, from: Time, to: Time, drawn: Shares) {
@@ -83,6 +126,9 @@ pub fn Tracker.cut_off(edit self) {
 
 // Returns the run, if it went into the average.
 pub fn Tracker.end(edit self) -> Run? {
+  claim @spares_other_kinds(old self)
+  claim if old @state is not :running(_) { @keeps_costs(old self) }
+
   @is_in_doubt = false
   :running(run) = @state else {
     @leave_out()
