@@ -269,7 +269,7 @@ fn Window.place(self, closing: Anchor) -> List<Event> {
 
   var events = List<Event>(), from = @opening.bench
   for done, (at, edge) in @edges {
-    invariant events.size == 2 * done
+    invariant events.size == 2 * done  // Each edge follows one stretch.
 
     to = to_bench_time(at, @opening, closing)
     events.push(:stretch(from, to))
