@@ -28,7 +28,7 @@ measure() {
       print "pulse", n, t > "readings"
       for (i = 0; i < 100; i += 20) print t + i, t + i + (how == "faulty" ? 10 : 20), 1 > "readings"
       if (how != "no_pulses" || n == 0) mark(0, "pulse " n)
-      mark(10, "begin turn")
+      mark(10, how == "new_kinds" ? "begin turn k" n : "begin turn")
       mark(n % 50 == 49 ? 90 : 30, "end turn")
       if (how == "faulty" && n % 3 == 0) mark(95, "end rad")
       if (how == "faulty" && n % 7 == 0) boot++
@@ -50,6 +50,8 @@ measure() {
 
 measure healthy 0 $((pulses * 100))
 grep -q '^costly ' out  # The markers really were joined.
+measure new_kinds 0 $((pulses * 100))
+tail -n 5 out | grep -q '^kind .* kind=other count=[1-9]'
 measure silent 0 $((pulses * 100))
 measure no_pulses 0 $((pulses * 100))
 measure faulty 1 $((pulses * 50))
