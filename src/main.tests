@@ -841,3 +841,20 @@ test "a page turn is judged against its own kind, once that has ten" with scenar
     """
   expect replay(steady_readings(4), markers) == CommandResult { stdout }
 }
+
+const example_with_kinds: Str = embed "../example/markers-with-kinds.txt"
+
+test "the example with kinds" with scenarios {
+  stdout = """
+    average at_us=1100000 activity=turn count=3 left_out=0 mean_pc=20033333333
+    kind at_us=1100000 activity=turn kind=flash count=1 left_out=0 share_pc=4000000000 mean_pc=52000000000 min_pc=52000000000 max_pc=52000000000 recent_pc=52000000000 mean_us=500000
+    kind at_us=1100000 activity=turn kind=text count=2 left_out=0 share_pc=8100000000 mean_pc=4050000000 min_pc=3600000000 max_pc=4500000000 recent_pc=4050000000 mean_us=45000
+    average at_us=1100000 activity=refresh count=1 left_out=0 mean_pc=48000000000
+    kind at_us=1100000 activity=refresh kind=full count=1 left_out=0 share_pc=48000000000 mean_pc=48000000000 min_pc=48000000000 max_pc=48000000000 recent_pc=48000000000 mean_us=400000
+    average at_us=1100000 activity=radio count=0 left_out=0
+    health at_us=1100000 missing_us=0 merged_readings=0 restarts=0 unmatched_pulses=0 rejected_windows=0
+    final at_us=1100000 measured_pc=61500000000 turn_pc=12100000000 refresh_pc=48000000000 radio_pc=0 idle_pc=1300000000 unknown_pc=100000000 waiting_pc=0
+
+    """
+  expect replay(example_readings, example_with_kinds) == CommandResult { stdout }
+}
