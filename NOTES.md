@@ -9,11 +9,13 @@ None.
 3. An activity that spans missing readings or a device restart is never in an average.
 4. Charge is only blamed on an activity that was running at the time, by the bench's clock. If the worker can't tell, the charge is unknown. The owner's exception is that a damaged line casts no doubt on an activity that no sound marker has named. README.md's limits give the inputs that can still mislead it.
 5. On a live bench, no reading waits for markers longer than the limit, and a silent device never holds up the readings.
-6. Memory doesn't grow with the length of the run.
+6. Memory doesn't grow with the length of the run. So percentiles come from a count for each rounded cost, of which there are only so many, and never from a list of the runs.
 7. Charge that moves goes only to unknown, and is exactly what that one run had been given. It comes out of that run's kind.
 8. In every report, an activity's `kind` lines, if it has any, add up exactly to its total, its `count` and its `left_out`.
 9. A run counts under its own kind only, and one that's left out touches no mean, lowest or highest.
 10. A log that gives no kinds has no `kind` lines, and each of its page turns is judged against all the earlier averaged ones, with no `kind=` on a `costly` line.
+11. A percentile covers the same runs and costs as its line's `mean_pc`. It's exactly the cost at place P × `count` ÷ 100, rounded up, in rising order, and is then rounded down to three significant digits. So `p50_pc` ≤ `p95_pc` ≤ `p99_pc`.
+12. `--percentiles` only adds its three fields, to each `average` and `kind` line whose `count` is above zero. Without it, no line has them.
 
 ## Other rules
 - A live reading's wait ends when either the bench's clock or the worker's own has moved on by `--wait`. Markers that have already arrived are used before either clock ends a wait: the backlog, and up to 1 MB more for each chunk of readings. If the worker's clock leaves nothing waiting, a status is printed.
@@ -22,7 +24,7 @@ None.
 - Nothing is taken to be running after a restart, or after a garbled boot number, which looks like one. But a damaged line just before a new boot's first marker may belong to that boot, so its doubt stays.
 - A run that's cut by a restart, or is still going at the end, counts as left out. So does an end with no begin.
 - A window with over 100,000 begins and ends is unknown.
-- No page turn is costly while its kind's mean is zero or negative, as it is when the battery charges. Costly turns stay in the averages, and in their kind's highest and recent cost.
+- No page turn is costly while its kind's mean is zero or negative, as it is when the battery charges. Costly turns stay in the averages and percentiles, and in their kind's highest and recent cost.
 - A kind keeps its place among the 32 for the whole run, even if it never gets a line. A `begin` that's out of order takes a place too, and a damaged one doesn't.
 - An `end` after a damaged line counts under the kind of the run that was open, though the damage may have hidden a change of kind. That run is left out.
 - A line of over 4,096 bytes is damaged, and so is a last line with no line ending. Of several damaged lines in a row, only the first is named on standard error, but all are counted.
