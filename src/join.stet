@@ -18,6 +18,7 @@ pub data Settings {
   capacity: Capacity,
   costly: CostlyPercent,
   max_drift: DriftPercent,
+  wants_percentiles: Bool = false,
 }
 
 pub type Join {
@@ -77,7 +78,7 @@ pub fn Join.new(settings: Settings) -> Join {
     settings,
     matcher: Matcher(settings.wait),
     timeline: Timeline(settings.wait, settings.max_drift),
-    ledger: Ledger(settings.capacity),
+    ledger: Ledger(settings.capacity, keeps_histograms: settings.wants_percentiles),
   }
 }
 

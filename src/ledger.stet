@@ -1,11 +1,15 @@
 // The books: every reading goes in, waits in the buffer, and comes out as someone's share.
 import ./buffer { Buffer, Capacity }
+import ./histogram { Histogram }
 import ./input { Activity, Reading }
-import ./kinds
+import ./kinds { Kind }
 import ./shares { Running, Shares, share_of, sum_of }
 import ./timeline { Event, begins }
 import ./tracker { Run, Tracker }
 import ./units { Charge, Time }
+
+// The runs of one kind of an activity, or with no kind, all of its runs.
+pub data Group { activity: Activity, kind: Kind? = none }
 
 pub type Ledger {
   pub readonly buffer: Buffer,
@@ -13,6 +17,8 @@ pub type Ledger {
   pub readonly shares: Shares = Shares {},
   shares_at_begin: [Shares; 3] = [Shares {}; 3],  // as they were at each activity's latest begin
   pub readonly trackers: [Tracker; 3] = [Tracker(:turn), Tracker(:refresh), Tracker(:radio)],
+  pub readonly keeps_histograms: Bool,
+  pub readonly histograms: Map<Group, Histogram> = Map(),  // of the costs of averaged runs
   pub readonly readings: ProofOnly<List<Reading>> = proof_only([]),  // all that were ever added
 }
   // Every picocoulomb is in exactly one share, or is still waiting.
@@ -38,7 +44,9 @@ spec fn was_measured(readings: [Reading], time: Int) -> Bool {
   any reading in readings { reading.start <= time < reading.end }
 }
 
-pub fn Ledger.new(capacity: Capacity) -> Ledger { Ledger { buffer: Buffer(capacity) } }
+pub fn Ledger.new(capacity: Capacity, keeps_histograms: Bool = false) -> Ledger {
+  Ledger { buffer: Buffer(capacity), keeps_histograms }
+}
 
 pub fn Ledger.tracker(self, activity: Activity) -> read Tracker { @trackers[Int(activity)] }
 
@@ -218,7 +226,7 @@ pub fn Ledger.apply(edit self, event: Event) -> Run? {
       @shares_at_begin[Int(activity)] = @shares
       @trackers[Int(activity)].begin(kind)
     }
-    :edge(:end(activity)) => return @trackers[Int(activity)].end()
+    :edge(:end(activity)) => return @end_run(activity)
     :unknown_time => for done, edit each_tracker in @trackers {
       invariant every i in 0..done { @trackers[i].state is not :running(_) }
 
@@ -233,6 +241,18 @@ pub fn Ledger.apply(edit self, event: Event) -> Run? {
   }
 
   none
+}
+
+fn Ledger.end_run(edit self, activity: Activity) -> Run? {
+  kind = @tracker(activity).tally().kind
+  run = try @trackers[Int(activity)].end()
+  if @keeps_histograms {
+    cost = run.drawn.cost_of(activity)
+    @histograms.get_or_insert(Group { activity }, Histogram()).add(cost)
+    @histograms.get_or_insert(Group { activity, kind }, Histogram()).add(cost)
+  }
+
+  run
 }
 
 fn Ledger.settle(edit self, from: Time, to: Time) {

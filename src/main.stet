@@ -19,6 +19,7 @@ data Options {
   buffer: Capacity = 200_000,   // how many readings may wait before they're coarsened
   costly: CostlyPercent = 150,  // report a page turn that costs over this much of the average
   max_drift: DriftPercent = 2,  // how far the clocks may disagree between two pulses
+  percentiles: Bool,            // add the median cost, and the 95th and 99th percentiles
   replay: Bool,                 // the inputs are pipes from a recording, and not a live bench
 } where readings.text() != "-" or markers.text() != "-", "only one input can be -"
 
@@ -43,6 +44,7 @@ fn run(options: Options) -> u8 {
     capacity: options.buffer,
     costly: options.costly,
     max_drift: options.max_drift,
+    wants_percentiles: options.percentiles,
   }
 
   readings = options.readings.path()

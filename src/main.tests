@@ -858,3 +858,100 @@ test "the example with kinds" with scenarios {
     """
   expect replay(example_readings, example_with_kinds) == CommandResult { stdout }
 }
+
+test "--percentiles is in the help, and takes no value" with scenarios {
+  with_example(() => {
+    expect run_command("--help").stdout.contains("\n  --percentiles  ")
+    expect run_command("readings markers --percentiles 95").exit_code == 2
+    expect run_command("readings markers --percentiles=95").exit_code == 2
+  })
+}
+
+test "running and final reports have percentiles of the means' costs" with scenarios {
+  readings = """
+    pulse 1 0
+    0 1000000 123457
+    pulse 2 1000000
+    1000000 1500000 20001
+    1500000 2000000 20001
+    pulse 3 2000000
+
+    """
+  markers = """
+    1 0 pulse 1
+    1 100000 begin turn
+    1 200000 begin refresh
+    1 400000 begin radio
+    1 600000 end refresh
+    1 600000 end turn
+    1 700000 end radio
+    1 1000000 pulse 2
+    1 1100000 begin turn
+    1 1400000 end turn
+    1 2000000 pulse 3
+
+    """
+  stdout = """
+    average at_us=1500000 activity=turn count=1 left_out=0 mean_pc=61728500000 p50_pc=61700000000 p95_pc=61700000000 p99_pc=61700000000
+    average at_us=1500000 activity=refresh count=1 left_out=0 mean_pc=37037100000 p50_pc=37000000000 p95_pc=37000000000 p99_pc=37000000000
+    average at_us=1500000 activity=radio count=1 left_out=0 mean_pc=24691400000 p50_pc=24600000000 p95_pc=24600000000 p99_pc=24600000000
+    health at_us=1500000 missing_us=0 merged_readings=0 restarts=0 unmatched_pulses=0 rejected_windows=0
+    totals at_us=1500000 measured_pc=133457500000 turn_pc=12345700000 refresh_pc=37037100000 radio_pc=24691400000 idle_pc=49382800000 unknown_pc=0 waiting_pc=10000500000
+    average at_us=2000000 activity=turn count=2 left_out=0 mean_pc=33864400000 p50_pc=6000000000 p95_pc=61700000000 p99_pc=61700000000
+    average at_us=2000000 activity=refresh count=1 left_out=0 mean_pc=37037100000 p50_pc=37000000000 p95_pc=37000000000 p99_pc=37000000000
+    average at_us=2000000 activity=radio count=1 left_out=0 mean_pc=24691400000 p50_pc=24600000000 p95_pc=24600000000 p99_pc=24600000000
+    health at_us=2000000 missing_us=0 merged_readings=0 restarts=0 unmatched_pulses=0 rejected_windows=0
+    final at_us=2000000 measured_pc=143458000000 turn_pc=18346000000 refresh_pc=37037100000 radio_pc=24691400000 idle_pc=63383500000 unknown_pc=0 waiting_pc=0
+
+    """
+  expect replay(readings, markers, "--report-every 1500ms --percentiles")
+    == CommandResult { stdout }
+}
+
+test "percentiles outlast a restart, skip left-out runs and precede a doubt" with scenarios {
+  readings = """
+    pulse 1 0
+    0 1000 3
+    pulse 2 1000
+    1000 1400 900
+    1500 2000 900
+    pulse 3 2000
+    2000 3000 800
+    pulse 4 3000
+    3000 4000 7
+    pulse 5 4000
+    4000 5000 1
+    pulse 6 5000
+
+    """
+  markers = """
+    1 0 pulse 1
+    1 100 begin turn text
+    1 200 end turn
+    1 1000 pulse 2
+    1 1300 begin turn flash
+    1 1600 end turn
+    1 1800 begin turn text
+    1 2000 pulse 3
+    2 0 pulse 4
+    2 100 begin turn text
+    2 200 end turn
+    2 1000 pulse 5
+    junk
+    2 2000 pulse 6
+
+    """
+  stdout = """
+    average at_us=5000 activity=turn count=2 left_out=2 mean_pc=500 p50_pc=300 p95_pc=700 p99_pc=700 in_doubt=1
+    kind at_us=5000 activity=turn kind=flash count=0 left_out=1 share_pc=180000
+    kind at_us=5000 activity=turn kind=text count=2 left_out=1 share_pc=181000 mean_pc=500 min_pc=300 max_pc=700 recent_pc=500 mean_us=100 p50_pc=300 p95_pc=700 p99_pc=700
+    average at_us=5000 activity=refresh count=0 left_out=0
+    average at_us=5000 activity=radio count=0 left_out=0
+    health at_us=5000 missing_us=100 merged_readings=0 restarts=1 unmatched_pulses=0 rejected_windows=2
+    final at_us=5000 measured_pc=1621000 turn_pc=361000 refresh_pc=0 radio_pc=0 idle_pc=459000 unknown_pc=801000 waiting_pc=0
+
+    """
+  stderr = one_warning("markers line 13: {not_a_marker}")
+  expect replay(readings, markers, "--percentiles")
+    == CommandResult { exit_code: 1, stdout, stderr }
+}

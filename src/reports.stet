@@ -1,7 +1,8 @@
 // What the worker prints: lines of one word, followed by name=value pairs.
+import ./histogram { Percentiles }
 import ./input { Activity }
 import ./kinds { Kind }
-import ./ledger { Ledger }
+import ./ledger { Group, Ledger }
 import ./shares { Shares, share_of, sum_of }
 import ./tally { Average, Tally }
 import ./tracker { Run, Tracker }
@@ -28,6 +29,7 @@ pub type Status {
   pub readonly shares: Shares,
   pub readonly waiting: Charge,
   pub readonly trackers: [Tracker; 3],
+  pub readonly percentiles: Map<Group, Percentiles>,
   pub readonly health: Health,
 }
   claim @measured == sum_of(@shares) + @waiting
@@ -36,12 +38,19 @@ pub type Status {
 pub type Report = costly(CostlyTurn) | running(Status) | final(Status)
 
 pub fn status_of(books: Ledger, at: Time, health: Health) -> Status {
+  // Thousands of statuses may wait to be printed, so they don't get copies of the histograms.
+  var percentiles = Map<Group, Percentiles>()
+  for group, costs in books.histograms {
+    if costs.percentiles() is some(figures) { percentiles[group] = figures }
+  }
+
   Status {
     at,
     measured: books.measured,
     shares: books.shares,
     waiting: books.buffer.charge,
     trackers: books.trackers,
+    percentiles,
     health,
   }
 }
@@ -82,12 +91,16 @@ fn costly_line(turn: CostlyTurn) -> Text {
 }
 
 fn status_lines(title: Str, status: Status) -> Text {
-  Status { at, measured, waiting, trackers, health, .. } = status
+  Status { at, measured, waiting, trackers, percentiles, health, .. } = status
   Shares { turn, refresh, radio, idle, unknown } = status.shares
   var text = ""
   for runs in trackers {
-    text.add(average_line(at, runs))
-    for listed in listed_tallies(runs) { text.add(kind_line(at, runs.activity, listed)) }
+    activity = runs.activity
+    text.add(average_line(at, runs, percentiles.get(Group { activity })))
+    for listed in listed_tallies(runs) {
+      group = Group { activity, kind: listed.kind }
+      text.add(kind_line(at, activity, listed, percentiles.get(group)))
+    }
   }
 
   text.add("health at_us={at} missing_us={health.missing_us}")
@@ -99,11 +112,11 @@ fn status_lines(title: Str, status: Status) -> Text {
   text
 }
 
-fn average_line(at: Time, runs: Tracker) -> Text {
+fn average_line(at: Time, runs: Tracker, percentiles: Percentiles?) -> Text {
   mean = if runs.average.mean() is some(charge) { " mean_pc={charge}" } else { "" }
   doubt = if runs.is_in_doubt { " in_doubt=1" } else { "" }
   "average at_us={at} activity={runs.activity.name} count={runs.average.count}"
-    + " left_out={runs.left_out}{mean}{doubt}\n"
+    + " left_out={runs.left_out}{mean}{percentile_fields(percentiles)}{doubt}\n"
 }
 
 // The tallies that get a line, in the order of their lines.
@@ -121,11 +134,17 @@ fn listed_tallies(runs: Tracker) -> List<Tally> {
   listed
 }
 
-fn kind_line(at: Time, activity: Activity, listed: Tally) -> Text {
+fn kind_line(at: Time, activity: Activity, listed: Tally, percentiles: Percentiles?) -> Text {
   Tally { kind, share, left_out, averaged } = listed
   start = "kind at_us={at} activity={activity.name} kind={kind.name()}"
     + " count={averaged.average.count} left_out={left_out} share_pc={share}"
   mean = averaged.average.mean() else return "{start}\n"
   "{start} mean_pc={mean} min_pc={averaged.lowest} max_pc={averaged.highest}"
-    + " recent_pc={averaged.recent_mean()} mean_us={averaged.mean_us()}\n"
+    + " recent_pc={averaged.recent_mean()} mean_us={averaged.mean_us()}"
+    + "{percentile_fields(percentiles)}\n"
+}
+
+fn percentile_fields(percentiles: Percentiles?) -> Text {
+  figures = percentiles else return ""
+  " p50_pc={figures.p50} p95_pc={figures.p95} p99_pc={figures.p99}"
 }

@@ -29,7 +29,8 @@ test "a costly turn's kind comes last on its line" {
 test "an activity's line says if it's in doubt" {
   var radio = Tracker(:radio)
   radio.doubt()
-  expect average_line(5, radio) == "average at_us=5 activity=radio count=0 left_out=0 in_doubt=1\n"
+  expect average_line(5, radio, none)
+    == "average at_us=5 activity=radio count=0 left_out=0 in_doubt=1\n"
 }
 
 // Begins a run of each kind, and leaves the last one going with this share.
