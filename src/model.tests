@@ -146,11 +146,25 @@ fn ticks_to_settle(ticks: [Tick]) -> Int {
 
 data Costly { start: Int, end: Int, kind: Text, charge: i128, mean: i128 }
 
-data Output { status: Status, costly: List<Costly>, markers_used: Int }
+data Output { status: Status, costly: List<Costly>, markers_used: Int, reports: List<Report> }
 
-fn run_worker(ticks: [Tick], delay_ticks: Int, wait_ticks: Int, capacity: Int = 1000) -> Output {
+fn run_worker(
+  ticks: [Tick],
+  delay_ticks: Int,
+  wait_ticks: Int,
+  capacity: Int = 1000,
+  wants_percentiles: Bool = true,
+) -> Output {
   wait = 1us * (wait_ticks * tick_us)
-  var state = Session(Settings { wait, report_interval: 1s, capacity, costly: 150, max_drift: 10 })
+  var state = Session(Settings {
+    wait,
+    report_interval: 10ms,
+    capacity,
+    costly: 150,
+    max_drift: 10,
+    wants_percentiles,
+  })
+
   all = write_lines(ticks)
   for i in 0..all.size + delay_ticks {
     if all.get(i) is some(lines) { state.readings.receive(:bytes(lines.bench.bytes)) }
@@ -160,14 +174,15 @@ fn run_worker(ticks: [Tick], delay_ticks: Int, wait_ticks: Int, capacity: Int = 
   }
 
   status = state.join.finish()
-  costly = state.join.take_reports().filter_map(report => {
+  earlier = state.join.take_reports()
+  costly = earlier.filter_map(report => {
     :costly(turn) = report else return none
     start = turn.run.until - turn.run.duration
     kind = turn.kind.name()
     Costly { start, end: turn.run.until, kind, charge: turn.run.drawn.total(), mean: turn.mean }
   })
 
-  Output { status, costly, markers_used: state.markers_used }
+  Output { status, costly, markers_used: state.markers_used, reports: earlier + [:final(status)] }
 }
 
 // The lists are of the runs that belong in the kind's average.
@@ -413,6 +428,21 @@ fn Truth.logged_runs(self, activity: Activity, log: [Str]) -> List<Text> {
 
 fn mean_of(values: [Int]) -> Int { values.sum().floor_div(values.size) }
 
+fn to_three_digits(cost: Int) -> Int {
+  digits = "{cost.abs()}".size
+  cost - cost.floor_mod(10.pow(max(digits - 3, 0)))
+}
+
+fn percentile_fields(costs: [Int]) -> Text {
+  rising = costs.sorted()
+  [50, 95, 99]
+    .map(percent => {
+      place = (percent * costs.size + 99) / 100
+      " p{percent}_pc={to_three_digits(rising[place - 1])}"
+    })
+    .join("")
+}
+
 // `log` is the part of the device's log that was read before the run ended.
 fn Truth.final_kind_lines(self, at: Int, activity: Activity, log: [Str]) -> List<Text> {
   runs = @logged_runs(activity, log)
@@ -424,6 +454,7 @@ fn Truth.final_kind_lines(self, at: Int, activity: Activity, log: [Str]) -> List
     if (costs.min(), costs.max()) is (some(lowest), some(highest)) {
       line.add(" mean_pc={mean_of(costs)} min_pc={lowest} max_pc={highest}")
       line.add(" recent_pc={mean_of(costs.last_items(20))} mean_us={mean_of(lengths)}")
+      line.add(percentile_fields(costs))
     }
 
     line
@@ -444,7 +475,8 @@ fn expect_exact(pattern: [Tick], lateness: u8) {
   ticks = without_last_losses(steadied(pattern))
   truth = work_out(ticks)
   delay = Int(lateness) % 25
-  Output { status, costly, markers_used } = run_worker(ticks, delay, delay + ticks_to_settle(ticks))
+  Output { status, costly, markers_used, .. } =
+    run_worker(ticks, delay, delay + ticks_to_settle(ticks))
   expect status.measured == truth.charges.values().sum()
   expect status.shares.turn == truth.charge("turn") and status.shares.idle == truth.charge("idle")
   expect status.shares.refresh == truth.charge("refresh")
@@ -463,6 +495,14 @@ fn expect_exact(pattern: [Tick], lateness: u8) {
     == Activity.all.flat_map(activity => {
       truth.final_kind_lines(status.at, activity, log_lines[..markers_used])
     })
+
+  averages = report.lines().filter(line => line.starts_with("average "))
+  for i, activity in Activity.all {
+    costs = truth.costs_of(activity)
+    if costs.is_empty() { continue }
+    figures = " mean_pc={mean_of(costs)}{percentile_fields(costs)}"
+    expect averages[i].trim_suffix(" in_doubt=1").ends_with(figures)
+  }
 }
 
 fn expect_safe_under_pressure(pattern: [Tick], lateness: u8) {
@@ -549,6 +589,33 @@ test "long runs do have too many kinds, and costly turns of several" {
   truth = work_out(steadied(long_run(each(1, 2, 3))))
   expect truth.kept_apart.values().map(kept => kept.size) == [32, 32, 32]
   expect Set.of(truth.costly.map(turn => turn.kind)).size > 1
+}
+
+// Also checks that the line has all three, in rising order, if it should have any.
+fn without_percentiles(line: Str) -> Text {
+  if not line.contains(" count=") or line.contains(" count=0 ") { return line }
+  var words = line.words().list()
+  end = if words.last() == "in_doubt=1" { words.size - 1 } else { words.size }
+  var figures = List<Int>()
+  for i, name in ["p50_pc=", "p95_pc=", "p99_pc="] {
+    figures.push(words[end - 3 + i].strip_prefix(name)?.to_int() else panic("a field is missing"))
+  }
+
+  expect figures.is_sorted()
+  words.remove_range(end - 3, end)
+  words.join(" ")
+}
+
+test "the option only adds percentiles, to every report" (seed: u64, lateness: u8) {
+  ticks = steadied(long_run(seed)[..300])
+  delay = Int(lateness) % 25
+  plain = run_worker(ticks, delay, 40, wants_percentiles: false).reports
+  extended = run_worker(ticks, delay, 40).reports
+  expect extended.size == plain.size and plain.any(report => report is :running(_))
+  for i, report in extended {
+    text = report.lines()
+    expect text.lines().map(without_percentiles).join("\n") + "\n" == plain[i].lines()
+  }
 }
 
 // Each moves its clock or its number by a little, which may be backward.
