@@ -9,9 +9,9 @@ allowed_growth_kb=2048  # Keeping 8 bytes for each pulse would be more.
 mkfifo readings markers
 trap 'kill $worker 2> /dev/null || true' EXIT
 
-# measure CASE EXIT_CODE MEASURED_PC
+# measure CASE EXIT_CODE MEASURED_PC [OPTION]
 measure() {
-  "$PROGRAM" readings markers --wait 50ms --buffer 1000 --report-every 10ms > out 2> /dev/null &
+  "$PROGRAM" readings markers --wait 50ms --buffer 1000 --report-every 10ms ${4:-} > out 2> /dev/null &
   worker=$!
   awk -v how="$1" -v pulses=$pulses -v allowed=$allowed_growth_kb -v status="/proc/$worker/status" '
   function peak_kb(kb) {
@@ -26,7 +26,10 @@ measure() {
     for (n = 0; n < pulses; n++) {
       t = how == "stopped_clocks" ? 0 : n * 100
       print "pulse", n, t > "readings"
-      for (i = 0; i < 100; i += 20) print t + i, t + i + (how == "faulty" ? 10 : 20), 1 > "readings"
+      current = how == "new_costs" ? n + 1 : 1
+      for (i = 0; i < 100; i += 20) {
+        print t + i, t + i + (how == "faulty" ? 10 : 20), current > "readings"
+      }
       if (how != "no_pulses" || n == 0) mark(0, "pulse " n)
       mark(10, how == "new_kinds" ? "begin turn k" n : "begin turn")
       mark(n % 50 == 49 ? 90 : 30, "end turn")
@@ -52,6 +55,8 @@ measure healthy 0 $((pulses * 100))
 grep -q '^costly ' out  # The markers really were joined.
 measure new_kinds 0 $((pulses * 100))
 tail -n 5 out | grep -q '^kind .* kind=other count=[1-9]'
+measure new_costs 0 $((pulses * (pulses + 1) * 50)) --percentiles
+tail -n 5 out | grep -q '^average .* p99_pc=[1-9]'
 measure silent 0 $((pulses * 100))
 measure no_pulses 0 $((pulses * 100))
 measure faulty 1 $((pulses * 50))
