@@ -38,14 +38,15 @@ pub fn Histogram.percentiles(self) -> Percentiles? {
   Percentiles { p50: @percentile(50), p95: @percentile(95), p99: @percentile(99) }
 }
 
+// Searches from the dearest cost, since two of the three percentiles are near it.
 fn Histogram.percentile(self, percent: Percent) -> Charge {
   require @count > 0
 
   place = (percent * @count).ceil_div(100)
-  var passed = 0
-  for bucket in @buckets {
-    passed += bucket.count
-    if passed >= place { return bucket.cost }
+  var cheaper = @count
+  for bucket in reverse @buckets {
+    cheaper -= bucket.count
+    if cheaper < place { return bucket.cost }
   }
 
   panic("the buckets add up to the count")
