@@ -40,6 +40,7 @@ pub type Join {
 
   // The limits that it keeps to are the ones that it was given.
   claim @ledger.buffer.capacity == @settings.capacity
+  claim @ledger.keeps_histograms == @settings.wants_percentiles
   claim every method { @settings == old @settings }
 
   // Outside a window, no run is on its way to an average.

@@ -30,6 +30,15 @@ pub type Ledger {
     share_of(@shares, activity) == @trackers[Int(activity)].kinds_share()
   }
 
+  // An activity's percentiles cover the costs that its mean does.
+  claim every activity: Activity {
+    if @keeps_histograms {
+      costs_in(@histograms, Group { activity }).size == @trackers[Int(activity)].average.count
+        and costs_in(@histograms, Group { activity }).sum()
+          == @trackers[Int(activity)].average.total
+    }
+  }
+
   // Neither the buffer nor an unspoiled run has a microsecond that the bench didn't measure.
   claim every time: Int {
     if @buffer.covers(time) { was_measured(@readings, time) }
@@ -39,6 +48,10 @@ pub type Ledger {
       every time in run.until - run.duration..run.until { was_measured(@readings, time) }
     }
   }
+
+pub spec fn costs_in(histograms: Map<Group, Histogram>, group: Group) -> [Charge] {
+  if histograms.get(group) is some(found) { found.costs } else { [] }
+}
 
 spec fn was_measured(readings: [Reading], time: Int) -> Bool {
   any reading in readings { reading.start <= time < reading.end }
@@ -128,6 +141,20 @@ pub fn Ledger.apply(edit self, event: Event) -> Run? {
     } else {
       @tracker(activity).average == (old self).tracker(activity).average
     }
+  }
+
+  // That run's cost is added for its activity and for its own kind, and no other cost ever is.
+  claim every group: Group {
+    costs_in(@histograms, group)
+      == if @keeps_histograms
+          and event == :edge(:end(group.activity))
+          and (old self).tracker(group.activity).state is :running(run)
+          and (group.kind is none
+            or group.kind == (old self).tracker(group.activity).tally().kind) {
+              costs_in(old @histograms, group) + [run.drawn.cost_of(group.activity)]
+            } else {
+              costs_in(old @histograms, group)
+            }
   }
 
   // A run has the kind of its begin for as long as it goes on.
@@ -237,7 +264,11 @@ pub fn Ledger.apply(edit self, event: Event) -> Run? {
       moved = @shares.take_back(activity, @shares_at_begin[Int(activity)])
       @trackers[Int(activity)].add_to_share(-moved)
     }
-    :restart => for edit each_tracker in @trackers { each_tracker.reset() }
+    :restart => for done, edit each_tracker in @trackers {
+      invariant every i in 0..done { @trackers[i].state is :stopped }
+
+      each_tracker.reset()
+    }
   }
 
   none

@@ -2,7 +2,7 @@
 import ./histogram { Percentiles }
 import ./input { Activity }
 import ./kinds { Kind }
-import ./ledger { Group, Ledger }
+import ./ledger { Group, Ledger, costs_in }
 import ./shares { Shares, share_of, sum_of }
 import ./tally { Average, Tally }
 import ./tracker { Run, Tracker }
@@ -38,6 +38,15 @@ pub type Status {
 pub type Report = costly(CostlyTurn) | running(Status) | final(Status)
 
 pub fn status_of(books: Ledger, at: Time, health: Health) -> Status {
+  claim every group: Group {
+    if result.percentiles.get(group) is some(figures) {
+      figures.are_those_of(costs_in(books.histograms, group))
+        and figures.p50 <= figures.p95 <= figures.p99
+    } else {
+      costs_in(books.histograms, group).is_empty()
+    }
+  }
+
   // Thousands of statuses may wait to be printed, so they don't get copies of the histograms.
   var percentiles = Map<Group, Percentiles>()
   for group, costs in books.histograms {
