@@ -17,6 +17,8 @@ pub type Histogram {
   claim every i in 0..@buckets.size, j in 0..i { @buckets[j].cost < @buckets[i].cost }
   claim @count == @costs.size and @count == @buckets.sum(bucket => bucket.count)
   claim every bucket in @buckets { bucket.cost > i128.min_value() }  // so there's a limit below it
+
+  // Up to any limit, the buckets count just the costs that were added.
   claim every limit: Charge {
     counted_up_to(@buckets, limit) == rounded_up_to(@costs, limit)
   }
@@ -31,6 +33,8 @@ spec fn rounded_up_to(costs: [Charge], limit: Int) -> Int {
 
 spec fn three_digits(cost: Int) -> Int {
   claim if cost > 999 { result > 999 }
+
+  // Rounding never raises a cost, and takes off less than 1% of the figure.
   claim result <= cost
   claim if cost.abs() >= 100 { 100 * (cost - result + 1) <= result.abs() }
   decreases cost.abs()
@@ -63,21 +67,18 @@ pub proof fn percentile_is_at_its_place(
   claim figure == three_digits(rising[(percent * costs.size + 99) / 100 - 1])
 
   place = (percent * costs.size + 99) / 100
-  prove rounded_up_to(rising, figure - 1) < place <= rounded_up_to(rising, figure)
   if three_digits(rising[place - 1]) < figure {
     prove every cost in rising[..place] { three_digits(cost) < figure } by {
       rounding_keeps_order(cost, rising[place - 1])
     }
 
     prove rounded_up_to(rising[..place], figure - 1) == place
-    prove rounded_up_to(rising, figure - 1) >= place
   } else if three_digits(rising[place - 1]) > figure {
     prove every cost in rising[place - 1..] { three_digits(cost) > figure } by {
       rounding_keeps_order(rising[place - 1], cost)
     }
 
     prove rounded_up_to(rising[place - 1..], figure) == 0
-    prove rounded_up_to(rising, figure) < place
   }
 }
 
@@ -101,7 +102,6 @@ proof fn counts_a_prefix(histogram: Histogram, size: Int, limit: Charge) {
   require every i, bucket in histogram.buckets { (bucket.cost <= limit) == (i < size) }
   claim rounded_up_to(histogram.costs, limit) == histogram.buckets[..size].sum(one => one.count)
 
-  prove counted_up_to(histogram.buckets, limit) == rounded_up_to(histogram.costs, limit)
   prove counted_up_to(histogram.buckets, limit) == histogram.buckets[..size].sum(one => one.count)
 }
 
