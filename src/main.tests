@@ -1041,3 +1041,41 @@ test "a percentile's place is rounded up, among 20, 101 and 21 runs" with scenar
     """
   expect replay_short_runs(runs, runs_per_pulse: 20) == CommandResult { stdout }
 }
+
+test "a boot banner leaves no doubt after the restart, and later damage does" with scenarios {
+  readings = steady_readings(7, 1000)
+  markers = """
+    1 0 pulse 1
+    1 400000 begin radio
+    1 900000 end radio
+    1 1000000 pulse 2
+    1 1100000 begin turn
+    1 1300000 end turn
+    1 2000000 pulse 3
+    U-Boot 2024.01
+    2 500000 pulse 4
+    2 600000 begin turn
+    2 800000 end turn
+    2 1500000 pulse 5
+    2 2500000 pulse 6
+    oops
+    2 3500000 pulse 7
+    2 4500000 pulse 8
+
+    """
+  stdout = """
+    average at_us=7000000 activity=turn count=2 left_out=0 mean_pc=200000000 in_doubt=1
+    average at_us=7000000 activity=refresh count=0 left_out=0
+    average at_us=7000000 activity=radio count=1 left_out=0 mean_pc=500000000 in_doubt=1
+    health at_us=7000000 missing_us=0 merged_readings=0 restarts=1 unmatched_pulses=0 rejected_windows=2
+    final at_us=7000000 measured_pc=7000000000 turn_pc=400000000 refresh_pc=0 radio_pc=500000000 idle_pc=3100000000 unknown_pc=3000000000 waiting_pc=0
+
+    """
+  stderr = """
+    page-energy: markers line 8: {not_a_marker}
+    page-energy: markers line 14: {not_a_marker}
+    page-energy: damaged lines skipped: 2
+
+    """
+  expect replay(readings, markers) == CommandResult { exit_code: 1, stdout, stderr }
+}
