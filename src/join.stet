@@ -195,6 +195,11 @@ fn Join.add_entry(edit self, entry: Entry) {
     }
   }
 
+  // A restart ends all doubt, whatever came before it.
+  claim every activity: Activity {
+    if has_restarted and not is_edge_of(entry, activity) { not @ledger.doubts(activity) }
+  }
+
   @booked = proof_only(@booked + [line_of(entry)])
   @timeline.add(entry)
   apply_events(edit @ledger, edit @reports, @timeline.take_events(), @settings.costly)

@@ -204,6 +204,7 @@ data OpenRun {
   cost: Int = 0,
   paid: Int = 0,
   has_damaged_line: Bool = false,
+  is_unseen: Bool = false,  // whether it began before its boot's first sound line
 }
 
 fn Truth.see_sound_begin(edit self, activity: Activity, given: Str) {
@@ -307,22 +308,27 @@ data Observer {
   spoiled: Set<Activity> = Set(),
   named: Set<Activity> = Set(),  // by a sound line, in any boot
   doubted: Set<Activity> = Set(),
-  is_last_line_damaged: Bool = false,
+  is_boot_unseen: Bool = false,  // whether no sound line has come since a restart
 }
 
 fn Observer.see_damage(edit self) {
   @doubted.add_all(@named)
   for _, edit run in @open { run.has_damaged_line = true }
-  @is_last_line_damaged = true
 }
 
 fn Observer.see_restart(edit self) {
   @open.clear()
-  if not @is_last_line_damaged { @doubted.clear() }
+  @is_boot_unseen = true
+}
+
+// A restart ends all doubt as soon as it shows.
+fn Observer.see_sound_line(edit self) {
+  if not replace(edit @is_boot_unseen, false) { return }
+  @doubted.clear()
+  for _, edit run in @open { run.is_unseen = true }
 }
 
 fn Observer.see_toggle(edit self, activity: Activity, given: Str, is_placed: Bool) {
-  @is_last_line_damaged = false
   @doubted.swap_remove(activity)
   if @open.swap_remove(activity) is some(run) {
     if is_placed and not @spoiled.has(activity) { @truth.add_run(activity, run, @now) }
@@ -342,14 +348,16 @@ fn Observer.see_second_begin(edit self, activity: Activity, given: Str, is_place
     @truth.add_share(activity, run.kind, -run.paid)
   }
 
+  @see_sound_line()
   @truth.see_sound_begin(activity, given)
   @see_toggle(activity, given, is_placed)
   @named.add(activity)
 }
 
 fn Observer.see_charge(edit self, charge: Int, is_placed: Bool) {
-  // This is the exception to rule 4: others pay for an activity that no sound line has named.
-  running = @open.keys().filter(activity => @named.has(activity))
+  // These are the exceptions to rule 4: others pay for an activity that no sound line has named,
+  // and for a run that began before its boot's first sound line.
+  running = @open.keys().filter(activity => @named.has(activity) and not @open[activity].is_unseen)
   payers = payers_of(running)
   is_known = is_placed and are_payers_certain(running, @doubted)
   for payer in payers {
@@ -375,7 +383,7 @@ fn work_out(ticks: [Tick]) -> Truth {
     if has_damaged_pulse(ticks, i) {
       observer.see_damage()
     } else if i % ticks_per_pulse == 0 and not tick.has(:device_misses_pulse) {
-      observer.is_last_line_damaged = false
+      observer.see_sound_line()
     }
 
     if tick.has(:restart) { observer.see_restart() }
@@ -384,6 +392,7 @@ fn work_out(ticks: [Tick]) -> Truth {
     }
 
     for position, activity in tick.toggles {
+      if not tick.damages_toggle(position) { observer.see_sound_line() }
       if not observer.open.has(activity) and not tick.damages_toggle(position) {
         observer.truth.see_sound_begin(activity, tick.kind())
       }
@@ -576,6 +585,18 @@ test "the same holds over a long run with few faults, and its costly turns are t
   ticks = long_run(seed)
   expect_exact(ticks, lateness)
   expect_safe_under_pressure(ticks, lateness)
+  expect_nobody_overcharged(ticks, lateness)
+}
+
+test "the same holds with damaged lines on either side of each restart" (seed: u64, lateness: u8) {
+  var ticks = copy long_run(seed)[..200]
+  for i in 20..ticks.size - 1 by 21 {
+    ticks[i - 1].fault = :damaged_toggle
+    ticks[i].fault = :restart
+    ticks[i + 1].fault = :damaged_toggle
+  }
+
+  expect_exact(ticks, lateness)
   expect_nobody_overcharged(ticks, lateness)
 }
 
