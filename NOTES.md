@@ -7,7 +7,7 @@ None.
 1. In every report, the charge of the activities, idle time, unknown time and what's waiting adds up exactly to what was measured.
 2. Coarsening never changes the total.
 3. An activity that spans missing readings or a device restart is never in an average.
-4. Charge is only blamed on an activity that was running at the time, by the bench's clock. If the worker can't tell, the charge is unknown. The owner's exception is that a damaged line casts no doubt on an activity that no sound marker has named. README.md's limits give the inputs that can still mislead it.
+4. Charge is only blamed on an activity that was running at the time, by the bench's clock. If the worker can't tell, the charge is unknown. The owner has two exceptions: a damaged line casts no doubt on an activity that no sound marker has named, and a restart ends all doubt, even with damaged lines just before the new boot's first marker. README.md's limits give the inputs that can still mislead it.
 5. On a live bench, no reading waits for markers longer than the limit, and a silent device never holds up the readings.
 6. Memory doesn't grow with the length of the run. So percentiles come from a count for each rounded cost, of which there are only so many, and never from a list of the runs.
 7. Charge that moves goes only to unknown, and is exactly what that one run had been given. It comes out of that run's kind.
@@ -21,7 +21,7 @@ None.
 - A live reading's wait ends when either the bench's clock or the worker's own has moved on by `--wait`. Markers that have already arrived are used before either clock ends a wait: the backlog, and up to 1 MB more for each chunk of readings. If the worker's clock leaves nothing waiting, a status is printed.
 - In a replay, only the bench's clock ends a reading's wait. If a wanted marker doesn't come for a whole `--wait`, the readings go on without it until markers come again. A damaged line counts as a marker here, and a comment doesn't. But bytes that have already arrived are always read first, so an endless flood such as /dev/zero holds up a replay.
 - After a marker steps back in time, charge is unknown from the last pulse until the first one that has caught up. An activity whose own markers step back is in doubt until they catch up too. A time that's over `--wait` ahead is taken as garbled, and isn't waited for.
-- Nothing is taken to be running after a restart, or after a garbled boot number, which looks like one. But a damaged line just before a new boot's first marker may belong to that boot, so its doubt stays.
+- Nothing is taken to be running after a restart, or after a garbled boot number, which looks like one.
 - A run that's cut by a restart, or is still going at the end, counts as left out. So does an end with no begin.
 - A window with over 100,000 begins and ends is unknown.
 - No page turn is costly while its kind's mean is zero or negative, as it is when the battery charges. Costly turns stay in the averages and percentiles, and in their kind's highest and recent cost.

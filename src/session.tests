@@ -84,12 +84,12 @@ test "page turns are still averaged while the radio is in doubt" {
   expect status.trackers[0].average == Average { count: 1, total: 300 }
 }
 
-test "a restart ends the doubt, unless the damaged line may have come after it" {
-  (lines, idle) = each(("garbage\n1 5 pulse 0\n", 10), ("1 5 pulse 0\ngarbage\n", 0))
+test "a restart ends the doubt, even if the damaged line may have come after it" {
+  lines = each("garbage\n1 5 pulse 0\n", "1 5 pulse 0\ngarbage\n")
   var session = with_readings("pulse 1 0\n0 10 1\npulse 2 10\n")
   session.markers.receive(:bytes("1 0 end radio\n{lines}2 0 pulse 1\n2 10 pulse 2\n".bytes))
   _ = session.advance(true)
-  expect session.join.finish().shares == Shares { idle, unknown: 10 - idle }
+  expect session.join.finish().shares == Shares { idle: 10 }
 }
 
 test "a begin that was overtaken by its own end isn't charged from then on" {

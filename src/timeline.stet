@@ -27,7 +27,6 @@ pub type Timeline {
   max_window: Int,  // in microseconds
   max_drift: DriftPercent,
   last_boot: Int? = none,
-  follows_damage: Bool = false,   // whether the last line was damaged
   named: [Bool; 3] = [false; 3],  // whether each activity has had an edge, in any boot
   running: Set<Activity> = Set(),
   latest: Time = 0,                // how far this boot's markers have got, on the device's clock
@@ -152,7 +151,6 @@ pub fn Timeline.add(edit self, entry: Entry) {
 
   :marker(marker, bench_time) = entry else return @add_damage()
   @check_clock(marker)
-  @follows_damage = false
   if marker.mark is :edge(edge) {
     @add_edge(marker.at, edge)
   } else if bench_time is some(bench) {
@@ -178,7 +176,6 @@ pub fn Timeline.finish(edit self) {
 fn Timeline.add_damage(edit self) {
   @reject_window()
   @doubt_named()
-  @follows_damage = true
 }
 
 // The others are taken as off. The device may never use them, and then no edge would end the doubt.
@@ -204,9 +201,6 @@ fn Timeline.check_clock(edit self, marker: Marker) {
     @edge_times = [0; 3]
     @restarts += 1
     @events.push(:restart)
-
-    // The damaged line may have been the new boot's first.
-    if @follows_damage { @doubt_named() }
   } else if marker.at < @latest or @is_window_too_long(marker.at) {
     @reject_window()
   }
