@@ -4,7 +4,7 @@ import ./input { Activity, BenchLine, Damage, Marker, Pulse, Reading }
 import ./ledger { Ledger }
 import ./pulses { Entry, Matcher, line_of }
 import ./reports { CostlyPercent, Health, Report, Status }
-import ./shares { sum_of }
+import ./shares { Shares, sum_of }
 import ./timeline {
   DriftPercent, Event, Timeline, are_abandoned, are_placed, are_unplaced, is_edge_of, is_restart,
 }
@@ -98,6 +98,21 @@ pub fn Join.add_bench_line(edit self, line: BenchLine) {
   // Nothing waits for longer than the limit, by the bench's clock.
   claim if succeeds and line is :reading(reading) {
     @ledger.buffer.lies_within(reading.end - @settings.wait.micros(), reading.end)
+  }
+
+  // No run can be averaged over the time of a refused reading, unless that only repeats the last.
+  claim if fails and line is :reading(reading) and @ledger.readings.last() != reading {
+    every time in reading.start..reading.end { not @ledger.buffer.covers(time) }
+  }
+
+  // A refusal takes back nothing that was assigned, and a repeat changes nothing at all.
+  claim if fails {
+    @ledger.shares == Shares { ..old @ledger.shares, unknown: @ledger.shares.unknown }
+      and @missing_us == old @missing_us
+  }
+
+  claim if fails and line is :reading(reading) and @ledger.readings.last() == reading {
+    identical(@ledger, old @ledger)
   }
 
   // The books know of exactly the readings that were accepted.

@@ -1,5 +1,4 @@
 import ./input
-import ./shares { Shares }
 
 const usual = Settings {
   wait: 300us,
@@ -111,4 +110,58 @@ test "a running total falls when an end turns out to be lost, and each status ad
     (200, Shares { radio: 90, idle: 10 }, 100),
     (300, Shares { idle: 10, unknown: 90 }, 200),
   ]
+}
+
+type Short = Int where 1 <= it <= 30
+
+type Step =
+  | accepted(length: Short, current: i8)
+  | refused(back: Short, length: Short)
+  | repeated
+  | turn(length: Short)  // it fills the next window, which may end inside a reading
+
+test "just the waiting part of each contradicted reading is unknown, and no turn over it counts" (
+  steps: List<Step>,
+) {
+  var join = Join(Settings { ..usual, wait: 1s })
+  var last = Reading { start: 0, end: 30, current: 1 }, sound: List<Reading> = [last]
+  var settled = 0, expected = Shares {}, costs = List<Int>()
+  join.add_lines(["pulse 0 0", "1 0 pulse 0", "0 30 1"])
+  for step in steps + steps {
+    match step {
+      :accepted(length, current) => {
+        last = Reading { start: last.end, end: last.end + length, current }
+        sound.push(last)
+        join.add_bench_line(:reading(last))
+      }
+      :refused(back, length) => {
+        start = last.end - back
+        expect join.add_lines(["{start} {start + length} 1000"]) fails Damage.overlap
+        spoiled = sound.filter(reading => reading.start < start + length and start < reading.end)
+        expected.unknown += currents(spoiled, settled, last.end).sum()
+        sound.retain(reading => not spoiled.has(reading))
+      }
+      :repeated => expect join.add_bench_line(:reading(last)) fails Damage.overlap
+      :turn(length) => {
+        end = min(settled + length, last.end)
+        if end == settled { continue }
+        join.add_lines(["1 {settled} begin turn", "1 {end} end turn"])
+        join.add_lines(["pulse {end} {end}", "1 {end} pulse {end}"])
+        drawn = currents(sound, settled, end)
+        expected.turn += drawn.sum()
+        if drawn.size == end - replace(edit settled, end) { costs.push(drawn.sum()) }
+      }
+    }
+
+    average = join.ledger.tracker(:turn).average
+    expect join.ledger.shares == expected
+    expect average.count == costs.size and average.total == costs.sum()
+  }
+}
+
+// The current in each microsecond from `from` up to `to` that these readings cover.
+fn currents(readings: [Reading], from: Int, to: Int) -> List<Int> {
+  readings.flat_map(reading => {
+    List.filled(max(min(reading.end, to) - max(reading.start, from), 0), Int(reading.current))
+  })
 }
