@@ -16,6 +16,7 @@ None.
 10. A log that gives no kinds has no `kind` lines, and each of its page turns is judged against all the earlier averaged ones, with no `kind=` on a `costly` line.
 11. A percentile covers the same runs and costs as its line's `mean_pc`. It's exactly the cost at place P × `count` ÷ 100, rounded up, in rising order, and is then rounded down to three significant digits. So `p50_pc` ≤ `p95_pc` ≤ `p99_pc`.
 12. `--percentiles` only adds its three fields, to each `average` and `kind` line whose `count` is above zero. Without it, no line has them.
+13. No run is averaged with waiting charge that a refused reading contradicts.
 
 ## Other rules
 - A live reading's wait ends when either the bench's clock or the worker's own has moved on by `--wait`. Markers that have already arrived are used before either clock ends a wait: the backlog, and up to 1 MB more for each chunk of readings. If the worker's clock leaves nothing waiting, a status is printed.
@@ -28,7 +29,7 @@ None.
 - A kind keeps its place among the 32 for the whole run, even if it never gets a line. A `begin` that's out of order takes a place too, and a damaged one doesn't.
 - An `end` after a damaged line counts under the kind of the run that was open, though the damage may have hidden a change of kind. That run is left out.
 - A line of over 4,096 bytes is damaged, and so is a last line with no line ending. Of several damaged lines in a row, only the first is named on standard error, but all are counted.
-- A damaged reading is a missing one, and isn't part of the measured total. It casts no doubt, and doesn't stop a lost end's charge from moving.
+- A damaged reading is a missing one, and isn't part of the measured total. It casts no doubt, and doesn't stop a lost end's charge from moving. One that's refused for an overlap spoils only readings that came before it, and their charge is unknown at once.
 - Markers after the bench's last pulse charge nobody and change no mean. The log may be read for two pulses past it, and what's read there can still show that an end was lost, and counts toward `left_out`, `in_doubt`, `health` and damaged lines.
 - If either input can't be read, the run ends, and the final totals cover what was read.
 - Reports are never dropped. If 4,096 are waiting to be read, the worker stops reading its inputs.

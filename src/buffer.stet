@@ -5,8 +5,15 @@ import ./units { Charge, Time }
 // The most blocks that a buffer holds. Coarsening needs a few to work with.
 pub type Capacity = Int where it >= 8
 
-// One reading, or several that were merged. `has_gap` means that some were missing between them.
-data Block { start: Time, end: Time, charge: Charge, has_gap: Bool = false } where start < end
+// One reading, or several that were merged.
+data Block {
+  start: Time,
+  end: Time,
+  charge: Charge,
+  cut_us: Time = 0,       // how much has been split off before `start`
+  has_gap: Bool = false,  // whether some of its readings are missing
+  is_void: Bool = false,  // whether it only holds the place of a block that was removed
+} where start < end and (not is_void or (has_gap and charge == 0))
 
 // What was removed from the buffer for a stretch of time.
 pub data Portion {
@@ -69,6 +76,7 @@ pub fn Buffer.add(edit self, reading: Reading) {
     }
   }
 
+  if @blocks.size >= @capacity { @blocks.retain(block => not block.is_void) }
   if @blocks.size >= @capacity { @coarsen() }
   @blocks.push_back(Block { start: reading.start, end: reading.end, charge: reading.charge() })
   @charge += reading.charge()
@@ -163,7 +171,8 @@ fn Block.split(self, at: Time) -> (Block, Block) {
   require @start < at < @end
 
   early = @charge.mul_div(at - @start, @end - @start, :floor) else panic("a part fits if all does")
-  (Block { ..self, end: at, charge: early }, Block { ..self, start: at, charge: @charge - early })
+  late = Block { ..self, start: at, charge: @charge - early, cut_us: @cut_us + (at - @start) }
+  (Block { ..self, end: at, charge: early }, late)
 }
 
 // Removes the oldest block, or as much of it as is before `time`.
@@ -244,4 +253,44 @@ pub fn Buffer.remove_stretch(edit self, from: Time, to: Time) -> Portion {
   }
 
   Portion { inside, unplaced, is_whole: covered_to == to }
+}
+
+// Removes all that's left of each block that overlaps `from..to`, or did before it was split, and
+// returns that charge.
+pub fn Buffer.remove_overlapping(edit self, from: Time, to: Time) -> Charge {
+  claim result + @charge == old @charge
+  claim every first: Int, last: Int {
+    if (old self).lies_within(first, last) { @lies_within(first, last) }
+  }
+
+  claim every time: Int {
+    if @covers(time) { (old self).covers(time) and not (from <= time < to) }
+  }
+
+  // A clock that steps back hits each block in turn, so closing up behind each would take too long.
+  var removed: Charge = 0
+  for i in @count_ended_by(from)..@blocks.size {
+    block = @blocks[i]
+    if block.start - block.cut_us >= to { break }
+    removed += block.charge
+    @blocks[i] = Block { ..block, charge: 0, has_gap: true, is_void: true }
+  }
+
+  while @blocks.last() is some(last) and last.is_void { @blocks.pop_back() }
+  @charge -= removed
+  removed
+}
+
+// How many blocks end at or before `time`.
+fn Buffer.count_ended_by(self, time: Time) -> Int {
+  claim 0 <= result <= @blocks.size
+  claim every i in 0..@blocks.size { (i < result) == (@blocks[i].end <= time) }
+
+  var low = 0, high = @blocks.size
+  while low < high {
+    middle = (low + high) / 2
+    if @blocks[middle].end <= time { low = middle + 1 } else { high = middle }
+  }
+
+  low
 }

@@ -50,6 +50,25 @@ test "when there are too many gaps to step around, the merged charge is unplaced
   expect buffer.remove_stretch(0, 10) == Portion { inside: 0, unplaced: 27, is_whole: false }
 }
 
+test "an overlapped block goes whole, even if it was coarsened or the overlap has been split off" {
+  var buffer = filled(8, List.filled_by(9, i => i * 10))
+  assigned = buffer.remove_before(each(0, 25))
+  expect assigned + buffer.remove_overlapping(11, 12) == 120
+  expect buffer.remove_stretch(39, 40) == Portion { inside: 0, unplaced: 0, is_whole: false }
+  expect buffer.remove_stretch(40, 90) == Portion { inside: 150, unplaced: 0, is_whole: true }
+}
+
+test "an overlapped block frees its place, and coarsening steps around it" {
+  var buffer = filled(8, List.filled_by(8, i => i * 10))
+  expect buffer.remove_overlapping(10, 20) == 30
+  buffer.add(Reading { start: 80, end: 90, current: 3 })
+  expect buffer.merged == 0
+  buffer.add(Reading { start: 90, end: 100, current: 3 })
+  expect buffer.merged == 5 and buffer.remove_stretch(0, 10).is_whole
+  expect not buffer.remove_stretch(10, 20).is_whole
+  expect buffer.remove_stretch(20, 100) == Portion { inside: 240, unplaced: 0, is_whole: true }
+}
+
 data Step { gap: u8?, length: u8, current: i8 }
 
 test "a buffer stays within its capacity, and keeps the total" (steps: List<Step>) {

@@ -27,6 +27,7 @@ pub type Join {
   timeline: Timeline,
   pub readonly ledger: Ledger,
   pub readonly reached: Time? = none,  // the end of the newest reading
+  newest_reading: Reading? = none,
   missing_us: Int = 0,
 
   // A bench may write a pulse before the reading that it falls in. Pairing it at once would make
@@ -37,6 +38,7 @@ pub type Join {
 }
   claim @timeline.events.is_empty()
   claim @ledger.buffer.lies_within(0, @reached else 0)
+  claim @newest_reading == @ledger.readings.last()
 
   // The limits that it keeps to are the ones that it was given.
   claim @ledger.buffer.capacity == @settings.capacity
@@ -137,9 +139,14 @@ pub fn Join.add_bench_line(edit self, line: BenchLine) {
 
 fn Join.add_reading(edit self, reading: Reading) {
   previous_end = @reached else reading.start
-  if reading.start < previous_end { fail Damage.overlap }
+  if reading.start < previous_end {
+    if @newest_reading != reading { @ledger.give_up_overlapping(reading) }
+    fail Damage.overlap
+  }
+
   @missing_us += reading.start - previous_end
   @reached = reading.end
+  @newest_reading = reading
   @ledger.add_reading(reading)
   if @early_pulse is some(pulse) and pulse.at <= reading.end { @release_pulse() }
   if Time.of(reading.end - @settings.wait.micros()) is some(cutoff) {

@@ -108,6 +108,11 @@ pub fn Ledger.give_up_before(edit self, time: Time) {
   @shares.unknown += @buffer.remove_before(time)
 }
 
+// Stops waiting for markers about the readings that this one contradicts.
+pub fn Ledger.give_up_overlapping(edit self, refused: Reading) {
+  @shares.unknown += @buffer.remove_overlapping(refused.start, refused.end)
+}
+
 // Returns the run that this event ended, if it went into an average.
 pub fn Ledger.apply(edit self, event: Event) -> Run? {
   proved require if event is :stretch(from, _) { @can_go_on_from(from) }
