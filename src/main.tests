@@ -1164,3 +1164,30 @@ test "a refused reading spoils nothing that's assigned, and nor does an exact re
   expect result.exit_code == 1 and result.stdout == stdout
   expect result.stderr.ends_with("damaged lines skipped: 3\n")
 }
+
+test "one garbled pulse loses almost nothing, though the markers are an hour late" with scenarios {
+  (sound, garbled) = each(
+    ("\npulse 1800 ", "\npulse 180 "),
+    ("pulse 1800 1799000000", "pulse 1800 179900000"),
+    ("pulse 1800 1799000000", "pulse 1800 17990000000"),
+    (" pulse 1200\n", " pulse 1700\n"),
+  )
+  var markers = "1 0 pulse 1\n"
+  for s in 0..3600 {
+    markers.add("1 {s}100000 begin turn\n1 {s}300000 end turn\n1 {s + 1}000000 pulse {s + 2}\n")
+  }
+
+  readings = steady_readings(3600, 1000).replace(sound, garbled)
+  left_out = if markers.contains(sound) { 2 } else { 0 }
+  files: [(Str, [u8])] = [("/dev/bench", readings)]
+  scenarios.run(main, autostart: false, files: files, () => {
+    process = start_command("/dev/bench - --wait 2h --report-every 2h")
+    expect process.wait_for_exit(1s) is none
+    process.type_text(markers.replace(sound, garbled))
+    process.close_input()
+    expect process.wait_for_exit(1s) == 0
+    expect process.stdout()
+      .lines()[0]
+      .ends_with("turn count={3600 - left_out} left_out={left_out} mean_pc=200000000")
+  })
+}
