@@ -197,3 +197,65 @@ test "a second begin after the bench's last pulse moves charge, unless the run h
   expect session.advance(true) == :nothing
   expect session.join.finish().shares == Shares { radio, idle: 2, unknown: 8 - radio }
 }
+
+type PulseField = bench_number | bench_time | device_number
+
+// The field of pulse `index` is written as `value`.
+data Garbling { index: Int, field: PulseField, value: Int }
+
+fn Garbling.written(self, index: Int, field: PulseField, sound: Int) -> Int {
+  if index == @index and field == @field { @value } else { sound }
+}
+
+const intervals = 16
+
+// Each interval is 1000 us and has a page turn. The log is `delay` intervals behind the bench.
+fn expect_at_most_three_lost(garbling: Garbling, delay: Int, spare_wait: Int) {
+  wait = 1ms * (max(delay, 0) + spare_wait)
+  var session =
+    Session(Settings { wait, report_interval: 1s, capacity: 100, costly: 150, max_drift: 2 })
+  for step in min(delay, 0)..=intervals + max(delay, 0) {
+    if 0 <= step <= intervals {
+      at = step * 1000
+      number = garbling.written(step, :bench_number, step)
+      pulse = "pulse {number} {garbling.written(step, :bench_time, at)}\n"
+      reading = "{at} {at + 1000} 1\n"
+      session.readings.receive(:bytes(pulse.bytes))
+      session.readings.receive(if step < intervals { :bytes(reading.bytes) } else { :end })
+    }
+
+    index = step - delay
+    if 0 <= index <= intervals {
+      at = index * 1000
+      var log = "1 {at} pulse {garbling.written(index, :device_number, index)}\n"
+      if index < intervals { log.add("1 {at + 100} begin turn\n1 {at + 300} end turn\n") }
+      session.markers.receive(:bytes(log.bytes))
+    }
+
+    _ = session.advance(true)
+  }
+
+  status = session.join.finish()
+  turns = status.trackers[0].average
+  expect status.shares.unknown <= 3000 and turns.count >= intervals - 3
+  expect turns.total == 200 * turns.count
+}
+
+test "one garbled pulse costs at most three intervals, wherever it is and however late the log" {
+  field = each(PulseField.all)
+  delay = each(-intervals, -1, 0, 1, 2, 3, 7, intervals + 1)
+  for index in 0..=intervals {
+    for value in List.filled_by(intervals + 2, i => i) + [9999] {
+      scales: [Int] = if field is :bench_time { [1000, 1100] } else { [1] }
+      for scale in scales {
+        for spare_wait in [1, 3] {
+          expect_at_most_three_lost(
+            Garbling { index, field, value: value * scale },
+            delay,
+            spare_wait,
+          )
+        }
+      }
+    }
+  }
+}
