@@ -17,6 +17,7 @@ None.
 11. A percentile covers the same runs and costs as its line's `mean_pc`. It's exactly the cost at place P × `count` ÷ 100, rounded up, in rising order, and is then rounded down to three significant digits. So `p50_pc` ≤ `p95_pc` ≤ `p99_pc`.
 12. `--percentiles` only adds its three fields, to each `average` and `kind` line whose `count` is above zero. Without it, no line has them.
 13. No run is averaged with waiting charge that a refused reading contradicts.
+14. One garbled pulse number, or pulse time on the bench, costs at most three pulse intervals, however late the markers are within the wait.
 
 ## Other rules
 - A live reading's wait ends when either the bench's clock or the worker's own has moved on by `--wait`. Markers that have already arrived are used before either clock ends a wait: the backlog, and up to 1 MB more for each chunk of readings. If the worker's clock leaves nothing waiting, a status is printed.

@@ -158,7 +158,8 @@ fn Join.add_reading(edit self, reading: Reading) {
 }
 
 fn Join.release_pulse(edit self) {
-  @matcher.add_bench_pulse(@early_pulse.take() else return)
+  pulse = @early_pulse.take() else return
+  @matcher.add_bench_pulse(pulse, @reached else 0)
   @advance()
 }
 

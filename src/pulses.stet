@@ -1,4 +1,5 @@
-// Pairs each pulse in the device's log with the same pulse on the bench.
+// Pairs each pulse in the device's log with the same pulse on the bench. Any pulse may be garbled,
+// so no run of the bench's pulses is forgotten on the word of just one.
 import ./input { Marker, Pulse }
 import ./units { Time }
 
@@ -8,10 +9,14 @@ const max_lookahead = 10_000
 // A line of the device's log. `bench_time` is set for a pulse that the bench saw too.
 pub type Entry = marker(Marker, bench_time: Time?) | damaged
 
+data DevicePulse { boot: Int, number: Int, at: Time }
+
 pub type Matcher {
   wait: Int,                         // how long a bench pulse is kept, in microseconds
-  bench: Deque<Pulse> = Deque(),     // unpaired, and rising in both number and time
+  bench: Deque<Pulse> = Deque(),     // yet to be paired, and rising in both number and time
   device: Deque<Marker?> = Deque(),  // none stands for a damaged line
+  suspect: Pulse? = none,            // the bench's latest, if it stepped back over several
+  previous: DevicePulse? = none,     // the latest that has come out
   latest_number: Int = -1,
 
   // The lower of the bench's two latest numbers. Going by the latest alone, one garbled number
@@ -39,15 +44,34 @@ pub spec fn line_of(entry: Entry) -> Marker? {
 
 pub fn Matcher.new(wait: Duration) -> Matcher { Matcher { wait: wait.micros() } }
 
-pub fn Matcher.add_bench_pulse(edit self, pulse: Pulse) {
-  while @bench.last() is some(last) and (last.number >= pulse.number or last.at >= pulse.at) {
-    @bench.pop_back()
+// `reached` is how far the bench's readings have got.
+pub fn Matcher.add_bench_pulse(edit self, pulse: Pulse, reached: Time) {
+  // If two in a row are behind, the bench has really stepped back.
+  if @suspect.take() is some(suspect) and is_behind(pulse, @bench.last()) {
+    @keep_bench_pulse(suspect, reached)
   }
 
-  while @bench.first() is some(first) and pulse.at - first.at > @wait { @bench.pop_front() }
-  @bench.push_back(pulse)
+  if is_behind(pulse, @bench.get(@bench.size - 2)) {
+    @suspect = pulse
+  } else {
+    @keep_bench_pulse(pulse, reached)
+  }
+
   @passed_number = min(@latest_number, pulse.number)
   @latest_number = pulse.number
+}
+
+fn is_behind(pulse: Pulse, earlier: Pulse?) -> Bool {
+  earlier is some(other) and (pulse.number <= other.number or pulse.at <= other.at)
+}
+
+fn Matcher.keep_bench_pulse(edit self, pulse: Pulse, reached: Time) {
+  while is_behind(pulse, @bench.last()) { @bench.pop_back() }
+
+  // Its time ends others' wait only as far as a reading or another pulse bears it out.
+  now = min(pulse.at, max(reached, @bench.last()?.at else 0))
+  while @bench.first() is some(first) and now - first.at > @wait { @bench.pop_front() }
+  @bench.push_back(pulse)
 }
 
 pub fn Matcher.end_bench(edit self) { @has_bench_ended = true }
@@ -88,15 +112,12 @@ pub fn Matcher.next(edit self) -> Entry? {
 
   first = try @device.first()
   var bench_time: Time? = none
-  if pulse_number(first) is some(number) {
+  if first is some(marker) and marker.mark is :pulse(number) {
     // Numbers rise, so this one is garbled, and waiting for it would hold up the log for good.
     is_garbled = @next_pulse_number() is some(next) and next < number
-    if @has_bench_pulse(number) or number <= @passed_number or @has_bench_ended {
-      bench_time = @remove_bench_pulses_through(number)
-    } else if not is_garbled {
-      return none
-    }
-
+    has_passed = number <= @passed_number or @has_bench_ended
+    if not is_garbled and not has_passed and @bench_time_of(number) is none { return none }
+    bench_time = @pair(DevicePulse { boot: marker.boot, number, at: marker.at })
     if bench_time is none { @unmatched += 1 }
   }
 
@@ -104,16 +125,29 @@ pub fn Matcher.next(edit self) -> Entry? {
   if first is some(marker) { :marker(marker, bench_time) } else { :damaged }
 }
 
-fn Matcher.has_bench_pulse(self, number: Int) -> Bool {
-  number <= @latest_number and @bench.any(pulse => pulse.number == number)
-}
-
-// Returns the time of the pulse with this number, if it was among those removed.
-fn Matcher.remove_bench_pulses_through(edit self, number: Int) -> Time? {
-  while @bench.first() is some(first) and first.number <= number {
-    @bench.pop_front()
-    if first.number == number { return first.at }
+fn Matcher.bench_time_of(self, number: Int) -> Time? {
+  if number > (try @bench.last()).number { return none }
+  for pulse in @bench {
+    if pulse.number == number { return pulse.at }
+    if pulse.number > number { break }
   }
 
   none
+}
+
+// Returns the bench's time for the pulse. If that skips some of the bench's pulses, they're kept
+// until the device's next one bears it out.
+fn Matcher.pair(edit self, pulse: DevicePulse) -> Time? {
+  if replace(edit @previous, pulse) is some(previous) and not pulse.contradicts(previous) {
+    while @bench.first() is some(first) and first.number <= previous.number { @bench.pop_front() }
+  }
+
+  bench_time = try @bench_time_of(pulse.number)
+  if @bench[0].number == pulse.number { @bench.pop_front() }
+  bench_time
+}
+
+// Whether one of the two numbers is wrong. An older pulse that's resent says nothing about that.
+fn DevicePulse.contradicts(self, previous: DevicePulse) -> Bool {
+  @number < previous.number and (@boot != previous.boot or @at >= previous.at)
 }

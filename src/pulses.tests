@@ -6,7 +6,7 @@ fn pair_up(bench: [Int], device: [Int]) -> List<Time?> {
   var matcher = Matcher.new(1ms), log = Deque.of(copy device), times = List<Time?>()
   for step in 0..=bench.size {
     if bench.get(step) is some(number) {
-      matcher.add_bench_pulse(Pulse { number, at: step * 100 })
+      matcher.add_bench_pulse(Pulse { number, at: step * 100 }, reached: step * 100)
     } else {
       matcher.end_bench()
     }
@@ -42,7 +42,10 @@ test "one garbled number leaves the later pulses paired" {
 
 test "a silent device leaves only the recent pulses in memory" {
   var matcher = Matcher.new(1ms)
-  for number in 0..1000 { matcher.add_bench_pulse(Pulse { number, at: number * 100 }) }
+  for number in 0..1000 {
+    matcher.add_bench_pulse(Pulse { number, at: number * 100 }, reached: number * 100)
+  }
+
   expect matcher.bench.size == 11
   matcher.add_marker(pulse(5))
   expect matcher.next() == :marker(pulse(5), none) and matcher.unmatched == 1
@@ -53,4 +56,24 @@ test "a log that's ahead of the bench is read only so far" {
   matcher.add_marker(pulse(1))
   while matcher.wants_markers() { matcher.add_marker(none) }
   expect matcher.next() is none and matcher.device.size == max_lookahead
+}
+
+test "a bench with no readings, or whose pulses stand still or go back, doesn't fill memory" {
+  (number_step, time_step) = (each(1, 0, -1), each(100, 0, -100))
+  var matcher = Matcher.new(1ms)
+  for i in 0..1000 {
+    pulse = Pulse { number: 1000 + i * number_step, at: 100_000 + i * time_step }
+    matcher.add_bench_pulse(pulse, reached: 0)
+    expect matcher.bench.size <= 12
+  }
+}
+
+test "a bench whose clock has really stepped back is paired from that pulse on" {
+  var matcher = Matcher.new(1ms)
+  for number, at in [500, 600, 700, 100, 200] {
+    matcher.add_bench_pulse(Pulse { number, at }, reached: 700)
+  }
+
+  matcher.add_marker(pulse(3))
+  expect matcher.next() == :marker(pulse(3), 100)
 }
