@@ -1191,3 +1191,73 @@ test "one garbled pulse loses almost nothing, though the markers are an hour lat
       .ends_with("turn count={3600 - left_out} left_out={left_out} mean_pc=200000000")
   })
 }
+
+fn recount_warning(boot: Int) -> Text {
+  "page-energy: boot {boot} started its pulse numbers again, so none of its pulses are paired\n"
+}
+
+test "a boot that counts its pulses afresh isn't paired, and the next one is" with scenarios {
+  readings = steady_readings(12, 1000)
+    .replace("pulse 4 3000000\n", "")
+    .replace("4000000 5000000 1000", "4000000 5000000 10000")
+  markers = """
+    1 0 pulse 1
+    1 100000 begin turn
+    1 300000 end turn
+    1 1000000 pulse 2
+    1 2000000 pulse 3
+    1 3000000 pulse 4
+    2 500000 pulse 1
+    2 1500000 pulse 2
+    2 2500000 pulse 3
+    2 3500000 pulse 4
+    2 4500000 pulse 5
+    2 4600000 begin turn
+    2 4800000 end turn
+    2 5500000 pulse 6
+    3 500000 pulse 11
+    3 600000 begin turn
+    3 800000 end turn
+    3 1500000 pulse 12
+    3 2500000 pulse 13
+
+    """
+  stdout = """
+    average at_us=12000000 activity=turn count=2 left_out=1 mean_pc=200000000
+    average at_us=12000000 activity=refresh count=0 left_out=0
+    average at_us=12000000 activity=radio count=0 left_out=0
+    health at_us=12000000 missing_us=0 merged_readings=0 restarts=2 unmatched_pulses=7 rejected_windows=1
+    final at_us=12000000 measured_pc=21000000000 turn_pc=400000000 refresh_pc=0 radio_pc=0 idle_pc=3600000000 unknown_pc=17000000000 waiting_pc=0
+
+    """
+  stderr = recount_warning(2)
+  expect replay(readings, markers) == CommandResult { exit_code: 1, stdout, stderr }
+}
+
+test "one low pulse number doesn't count against a boot" with scenarios {
+  readings = steady_readings(7, 1000).replace("pulse 4 3000000\n", "")
+  markers = """
+    1 0 pulse 1
+    1 100000 begin turn
+    1 300000 end turn
+    1 1000000 pulse 2
+    1 2000000 pulse 3
+    1 3000000 pulse 4
+    2 500000 pulse 1
+    2 1500000 pulse 6
+    2 1600000 begin turn
+    2 1800000 end turn
+    2 2500000 pulse 7
+    2 3500000 pulse 8
+
+    """
+  stdout = """
+    average at_us=7000000 activity=turn count=2 left_out=0 mean_pc=200000000
+    average at_us=7000000 activity=refresh count=0 left_out=0
+    average at_us=7000000 activity=radio count=0 left_out=0
+    health at_us=7000000 missing_us=0 merged_readings=0 restarts=1 unmatched_pulses=2 rejected_windows=1
+    final at_us=7000000 measured_pc=7000000000 turn_pc=400000000 refresh_pc=0 radio_pc=0 idle_pc=3600000000 unknown_pc=3000000000 waiting_pc=0
+
+    """
+  expect replay(readings, markers) == CommandResult { stdout }
+}
