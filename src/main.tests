@@ -1261,3 +1261,61 @@ test "one low pulse number doesn't count against a boot" with scenarios {
     """
   expect replay(readings, markers) == CommandResult { stdout }
 }
+
+// From files, or live with the markers after all of the readings.
+fn run_early_or_late(readings: Str, markers: Str) -> CommandResult {
+  options = "--wait 1h --report-every 1h"
+  if each(true, false) { return replay(readings, markers, options) }
+  files: [(Str, [u8])] = [("/dev/bench", readings)]
+  var result = CommandResult {}
+  scenarios.run(main, autostart: false, files: files, () => {
+    process = start_command("/dev/bench - {options}")
+    expect process.wait_for_exit(1m) is none
+    process.type_text(markers)
+    process.close_input()
+    exit_code = process.wait_for_exit(1m) else panic("both inputs have ended")
+    result = CommandResult { exit_code, stdout: process.stdout(), stderr: process.stderr() }
+  })
+
+  result
+}
+
+type PulseCount = Int where 3 <= it <= 12
+
+data Boot { pulses: PulseCount, counts_afresh: Bool }
+
+test "just the boots that count afresh are warned of, and each other turn has its true cost" (
+  boots: [Boot; 5],
+) with scenarios {
+  var readings = "", markers = "", stderr = "", second = 0, costs = List<Int>()
+  for i, boot in boots {
+    is_sound = i == 0 or not boot.counts_afresh
+    id = i % 2  // A boot's number only has to differ from the last one's.
+    if not is_sound { stderr.add(recount_warning(id)) }
+    for own in 1..=boot.pulses {
+      second += 1
+      readings.add("pulse {second} {second}000000\n{second}000000 {second + 1}000000 {second}\n")
+      markers.add("{id} {own}000000 pulse {if is_sound { second } else { own }}\n")
+      if own == boot.pulses { break }
+      markers.add("{id} {own}100000 begin turn\n{id} {own}300000 end turn\n")
+      if is_sound { costs.push(200_000 * second) }
+    }
+  }
+
+  result = run_early_or_late(readings, markers)
+  expect result.stderr == stderr and result.exit_code == if stderr.is_empty() { 0 } else { 1 }
+  turns = result.stdout.lines()[0]
+  expect turns.contains(" count={costs.size} ")
+  expect turns.ends_with(" mean_pc={costs.sum() / costs.size}")
+}
+
+test "one garbled number beside a restart isn't taken for a fresh count" with scenarios {
+  (garbled, number) = (each(3..=6), each(0, 5, 6, 7, 11, 99))
+  markers = List.filled_by(12, i => {
+    "{if i < 4 { 1 } else { 2 }} {i}000000 pulse {if i + 1 == garbled { number } else { i + 1 }}\n"
+  })
+
+  result = run_early_or_late(steady_readings(11, 1), markers.join(""))
+  expect result.exit_code == 0 and result.stderr == ""
+  expect [1, 2, 3, 4].any(lost => result.stdout.contains(" unknown_pc={lost}000000 "))
+}
