@@ -24,6 +24,8 @@ None.
 - In a replay, only the bench's clock ends a reading's wait. If a wanted marker doesn't come for a whole `--wait`, the readings go on without it until markers come again. A damaged line counts as a marker here, and a comment doesn't. But bytes that have already arrived are always read first, so an endless flood such as /dev/zero holds up a replay.
 - After a marker steps back in time, charge is unknown from the last pulse until the first one that has caught up. An activity whose own markers step back is in doubt until they catch up too. A time that's over `--wait` ahead is taken as garbled, and isn't waited for.
 - Nothing is taken to be running after a restart, or after a garbled boot number, which looks like one.
+- A pulse in the device's log whose next has a lower number may be garbled. It's paired only if the bench has already seen it. If it skipped pulses of the bench's and a restart follows, the new boot's first number is low only up to the first of those.
+- A boot that counted its pulses afresh stays refused across a garbled boot number, until another boot has had two pulses.
 - A run that's cut by a restart, or is still going at the end, counts as left out. So does an end with no begin.
 - A window with over 100,000 begins and ends is unknown.
 - No page turn is costly while its kind's mean is zero or negative, as it is when the battery charges. Costly turns stay in the averages and percentiles, and in their kind's highest and recent cost.

@@ -55,8 +55,9 @@ fn run(options: Options) -> u8 {
 
   job = Job { readings, markers, settings, is_replay }
   match worker.run(job) {
-    :done(0) => 0
-    :done(count) => io.report(1, "page-energy: damaged lines skipped: {count}")
+    :done(faults) if faults.damaged_lines > 0 =>
+      io.report(1, "page-energy: damaged lines skipped: {faults.damaged_lines}")
+    :done(faults) => if faults.has_recount { 1 } else { 0 }
     :read_failed(e) => io.report(2, "page-energy: {e}")
     :write_failed(e) => io.report(3, "page-energy: output was lost: {e}")
   }

@@ -1263,9 +1263,9 @@ test "one low pulse number doesn't count against a boot" with scenarios {
 }
 
 // From files, or live with the markers after all of the readings.
-fn run_early_or_late(readings: Str, markers: Str) -> CommandResult {
+fn run_early_or_late(readings: Str, markers: Str, is_late: Bool) -> CommandResult {
   options = "--wait 1h --report-every 1h"
-  if each(true, false) { return replay(readings, markers, options) }
+  if not is_late { return replay(readings, markers, options) }
   files: [(Str, [u8])] = [("/dev/bench", readings)]
   var result = CommandResult {}
   scenarios.run(main, autostart: false, files: files, () => {
@@ -1287,11 +1287,15 @@ data Boot { pulses: PulseCount, counts_afresh: Bool }
 test "just the boots that count afresh are warned of, and each other turn has its true cost" (
   boots: [Boot; 5],
 ) with scenarios {
+  is_late = each(false, true)
   var readings = "", markers = "", stderr = "", second = 0, costs = List<Int>()
   for i, boot in boots {
     is_sound = i == 0 or not boot.counts_afresh
     id = i % 2  // A boot's number only has to differ from the last one's.
     if not is_sound { stderr.add(recount_warning(id)) }
+
+    // The bench isn't waited for if a lower number is next, so the old boot loses its last window.
+    if not is_late and not is_sound and (i == 1 or not boots[i - 1].counts_afresh) { costs.pop() }
     for own in 1..=boot.pulses {
       second += 1
       readings.add("pulse {second} {second}000000\n{second}000000 {second + 1}000000 {second}\n")
@@ -1302,9 +1306,9 @@ test "just the boots that count afresh are warned of, and each other turn has it
     }
   }
 
-  result = run_early_or_late(readings, markers)
+  result = run_early_or_late(readings, markers, is_late)
   expect result.stderr == stderr and result.exit_code == if stderr.is_empty() { 0 } else { 1 }
-  turns = result.stdout.lines()[0]
+  turns = result.stdout.lines().filter(line => line.starts_with("average "))[0]
   expect turns.contains(" count={costs.size} ")
   expect turns.ends_with(" mean_pc={costs.sum() / costs.size}")
 }
@@ -1315,7 +1319,7 @@ test "one garbled number beside a restart isn't taken for a fresh count" with sc
     "{if i < 4 { 1 } else { 2 }} {i}000000 pulse {if i + 1 == garbled { number } else { i + 1 }}\n"
   })
 
-  result = run_early_or_late(steady_readings(11, 1), markers.join(""))
+  result = run_early_or_late(steady_readings(11, 1), markers.join(""), is_late: each(false, true))
   expect result.exit_code == 0 and result.stderr == ""
   expect [1, 2, 3, 4].any(lost => result.stdout.contains(" unknown_pc={lost}000000 "))
 }

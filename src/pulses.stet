@@ -1,6 +1,7 @@
 // Pairs each pulse in the device's log with the same pulse on the bench. Any pulse may be garbled,
 // so no run of the bench's pulses is forgotten on the word of just one.
 import ./input { Marker, Pulse }
+import ./numbering { Numbering }
 import ./units { Time }
 
 // How far to look for the device's next pulse, while the bench has yet to see the one before it.
@@ -23,6 +24,7 @@ pub type Matcher {
   // would make all of the device's pulses look stale.
   passed_number: Int = -1,
   has_bench_ended: Bool = false,
+  pub readonly numbering: Numbering = Numbering(),
   pub readonly unmatched: Int = 0,  // the device's pulses that found no partner
 }
 
@@ -75,6 +77,8 @@ fn Matcher.keep_bench_pulse(edit self, pulse: Pulse, reached: Time) {
 }
 
 pub fn Matcher.end_bench(edit self) { @has_bench_ended = true }
+
+pub fn Matcher.take_recounts(edit self) -> List<Int> { @numbering.take_recounts() }
 
 // Whether no marker could be paired any more.
 pub fn Matcher.is_exhausted(self) -> Bool { @has_bench_ended and @bench.is_empty() }
@@ -142,7 +146,9 @@ fn Matcher.pair(edit self, pulse: DevicePulse) -> Time? {
     while @bench.first() is some(first) and first.number <= previous.number { @bench.pop_front() }
   }
 
+  if not @numbering.admit(pulse.boot, pulse.number) { return none }
   bench_time = try @bench_time_of(pulse.number)
+  @numbering.note_pair(pulse.number, oldest_waiting: @bench[0].number)
   if @bench[0].number == pulse.number { @bench.pop_front() }
   bench_time
 }

@@ -39,7 +39,10 @@ pub data Job {
   is_replay: Bool,  // whether the readings can be paused to let the markers catch up
 }
 
-pub type Outcome = done(damaged_lines: Int) | read_failed(io.Error) | write_failed(io.Error)
+// What has been warned of.
+pub data Faults { damaged_lines: Int, has_recount: Bool }
+
+pub type Outcome = done(Faults) | read_failed(io.Error) | write_failed(io.Error)
 
 // A cancel or a failed read stops only the reading, so what was read is still accounted for.
 pub fn run(job: Job) -> Outcome {
@@ -75,19 +78,16 @@ fn pump(path: Path?, to: fn(take queue.Request<Delivery>) -> queue.Response<Deli
 }
 
 fn join_and_print(job: Job) -> Outcome {
-  (damaged_lines, _) = tasks.all(() => join_inputs(job), print_reports) catch e {
-    return :write_failed(e)
-  }
+  (faults, _) = tasks.all(() => join_inputs(job), print_reports) catch e { return :write_failed(e) }
 
-  :done(damaged_lines)
+  :done(faults)
 }
 
 fn print_reports() {
   while queue.pop_many(output, queued_outputs) is :ok(texts) { io.write_stdout(texts.join("")) }
 }
 
-// Returns the number of damaged lines.
-fn join_inputs(job: Job) -> Int {
+fn join_inputs(job: Job) -> Faults {
   var state = Session(job.settings)
   if job.is_replay {
     replay(edit state, job.settings.wait)
@@ -99,7 +99,7 @@ fn join_inputs(job: Job) -> Int {
   last = Report.final(state.join.finish())
   _ = queue.put(output, last.lines())  // This only fails if printing has, which is reported.
   queue.close(output)
-  state.damaged_lines()
+  Faults { damaged_lines: state.damaged_lines(), has_recount: state.join.has_recount() }
 }
 
 // Pauses the readings whenever a marker is wanted, unless the device has let a whole wait go by.
@@ -202,6 +202,12 @@ fn wait_for_input(state: Session, wants_markers: Bool, limit: Duration) {
 fn publish(edit state: Session) {
   for warning in state.take_warnings() {
     Log.line("page-energy: {warning.source} line {warning.line_number}: {warning.damage.message}")
+  }
+
+  for boot in state.join.take_recounts() {
+    Log.line(
+      "page-energy: boot {boot} started its pulse numbers again, so none of its pulses are paired"
+    )
   }
 
   for report in state.join.take_reports() {
