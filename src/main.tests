@@ -1323,3 +1323,95 @@ test "one garbled number beside a restart isn't taken for a fresh count" with sc
   expect result.exit_code == 0 and result.stderr == ""
   expect [1, 2, 3, 4].any(lost => result.stdout.contains(" unknown_pc={lost}000000 "))
 }
+
+// The radio is used twice, and is off from 15.4 s on.
+const log_before_resend = """
+  1 0 pulse 1
+  1 100000 begin turn
+  1 300000 end turn
+  1 1000000 pulse 2
+  1 1400000 begin radio
+  1 2000000 pulse 3
+  1 2400000 end radio
+  1 3000000 pulse 4
+  1 3400000 begin radio
+  1 4000000 pulse 5
+  1 5000000 pulse 6
+  1 6000000 pulse 7
+  1 7000000 pulse 8
+  1 8000000 pulse 9
+  1 9000000 pulse 10
+  1 10000000 pulse 11
+  1 11000000 pulse 12
+  1 12000000 pulse 13
+  1 13000000 pulse 14
+  1 14000000 pulse 15
+  1 15000000 pulse 16
+  1 15400000 end radio
+  1 16000000 pulse 17
+  1 16100000 begin turn
+  1 16300000 end turn
+  1 17000000 pulse 18
+
+  """
+
+test "an old end and begin that come again put the radio in doubt" with scenarios {
+  readings = steady_readings(20, 1000)
+  markers = """
+    1 2400000 end radio
+    1 3400000 begin radio
+    1 18000000 pulse 19
+    1 19000000 pulse 20
+    1 19100000 begin turn
+    1 19300000 end turn
+    1 20000000 pulse 21
+
+    """
+  stdout = """
+    average at_us=20000000 activity=turn count=3 left_out=0 mean_pc=200000000
+    average at_us=20000000 activity=refresh count=0 left_out=0
+    average at_us=20000000 activity=radio count=2 left_out=2 mean_pc=6500000000 in_doubt=1
+    health at_us=20000000 missing_us=0 merged_readings=0 restarts=0 unmatched_pulses=0 rejected_windows=1
+    final at_us=20000000 measured_pc=20000000000 turn_pc=400000000 refresh_pc=0 radio_pc=13000000000 idle_pc=3600000000 unknown_pc=3000000000 waiting_pc=0
+
+    """
+  expect replay(readings, log_before_resend + markers) == CommandResult { stdout }
+}
+
+test "so does a resend with its pulses, until the radio's next marker" with scenarios {
+  readings = steady_readings(24, 1000).replace("pulse 18 17000000\n", "")
+  markers = """
+    1 0 pulse 1
+    1 100000 begin turn
+    1 300000 end turn
+    1 1000000 pulse 2
+    1 1400000 begin radio
+    1 2000000 pulse 3
+    1 2400000 end radio
+    1 3000000 pulse 4
+    1 3400000 begin radio
+    1 18000000 pulse 19
+    1 19000000 pulse 20
+    1 19100000 begin turn
+    1 19300000 end turn
+    1 20000000 pulse 21
+    1 20400000 begin radio
+    1 21000000 pulse 22
+    1 22000000 pulse 23
+    1 22400000 end radio
+    1 23000000 pulse 24
+    1 23100000 begin turn
+    1 23300000 end turn
+    1 24000000 pulse 25
+
+    """
+  stdout = """
+    average at_us=24000000 activity=turn count=3 left_out=1 mean_pc=200000000
+    average at_us=24000000 activity=refresh count=0 left_out=0
+    average at_us=24000000 activity=radio count=2 left_out=3 mean_pc=6500000000
+    health at_us=24000000 missing_us=0 merged_readings=0 restarts=0 unmatched_pulses=5 rejected_windows=2
+    final at_us=24000000 measured_pc=24000000000 turn_pc=400000000 refresh_pc=0 radio_pc=14400000000 idle_pc=4200000000 unknown_pc=5000000000 waiting_pc=0
+
+    """
+  expect replay(readings, log_before_resend + markers) == CommandResult { stdout }
+}
