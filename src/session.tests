@@ -1,3 +1,4 @@
+import ./kinds
 import ./reports { Status }
 import ./shares { Shares }
 import ./tally { Average }
@@ -255,6 +256,77 @@ test "one garbled pulse costs at most three intervals, wherever it is and howeve
             spare_wait,
           )
         }
+      }
+    }
+  }
+}
+
+// What the device does in the middle of an interval of 1000 us.
+type Deed = toggle(input.Activity) | rest | restart
+
+// A sound log, and what was really running in the two halves of each interval.
+data Story { log: List<Marker>, halves: List<[Set<input.Activity>; 2]> }
+
+const story_wait = 3ms
+
+fn tell(deeds: [Deed]) -> Story {
+  var log = List<Marker>(), halves = List<[Set<input.Activity>; 2]>()
+  var running = Set<input.Activity>(), boot = 1, at = 100_000
+  for number, deed in deeds {
+    log.push(Marker { boot, at, mark: :pulse(number) })
+    first_half = running
+    match deed {
+      :toggle(activity) => {
+        is_begin = not running.swap_remove(activity) and running.add(activity)
+        edge: input.Edge = if is_begin { :begin(activity, kinds.unnamed) } else { :end(activity) }
+        log.push(Marker { boot, at: at + 500, mark: :edge(edge) })
+      }
+      :rest => {}
+      :restart => {
+        running.clear()
+        boot += 1
+        at = 0
+      }
+    }
+
+    halves.push([first_half, running])
+    at += 1000
+  }
+
+  Story { log: log + [Marker { boot, at, mark: :pulse(deeds.size) }], halves }
+}
+
+// Joins this log with the story's readings, and checks each activity's bill in each interval.
+fn Story.play(self, log: [Marker]) -> Status {
+  var books =
+    Join(Settings { wait: story_wait, report_interval: 1s, capacity: 8, costly: 150, max_drift: 2 })
+  var unread = Deque.of(copy log)
+  books.add_bench_line(input.parse_bench_line("pulse 0 0"))
+  for i, halves in @halves {
+    before = books.ledger.shares
+    end = (i + 1) * 1000
+    books.add_bench_line(input.parse_bench_line("{end - 1000} {end} 1"))
+    books.add_bench_line(input.parse_bench_line("pulse {i + 1} {end}"))
+    while books.wants_markers() and unread.pop_front() is some(marker) { books.add_marker(marker) }
+    for activity in input.Activity.all {
+      bill = books.ledger.shares.paid_by(activity) - before.paid_by(activity)
+      expect bill <= 500 * halves.count(running => running.has(activity))
+    }
+  }
+
+  books.finish()
+}
+
+fn with_rests(deeds: [Deed]) -> List<Deed> { deeds + List.filled(5, Deed.rest) }
+
+test "whatever part of the log is resent, and whenever, no activity is billed while it's off" (
+  deeds: [Deed; 10],
+) {
+  story = tell(with_rests(deeds))
+  for place in 1..story.log.size {
+    for from in 0..place {
+      for to in from + 1..=place {
+        _ = story.play(story.log[..place] + story.log[from..to] + story.log[place..])
       }
     }
   }
