@@ -18,11 +18,13 @@ None.
 12. `--percentiles` only adds its three fields, to each `average` and `kind` line whose `count` is above zero. Without it, no line has them.
 13. No run is averaged with waiting charge that a refused reading contradicts.
 14. One garbled pulse number, or pulse time on the bench, costs at most three pulse intervals, however late the markers are within the wait.
+15. Resent markers, older than an activity's latest, never bill it while it's off.
 
 ## Other rules
 - A live reading's wait ends when either the bench's clock or the worker's own has moved on by `--wait`. Markers that have already arrived are used before either clock ends a wait: the backlog, and up to 1 MB more for each chunk of readings. If the worker's clock leaves nothing waiting, a status is printed.
 - In a replay, only the bench's clock ends a reading's wait. If a wanted marker doesn't come for a whole `--wait`, the readings go on without it until markers come again. A damaged line counts as a marker here, and a comment doesn't. But bytes that have already arrived are always read first, so an endless flood such as /dev/zero holds up a replay.
-- After a marker steps back in time, charge is unknown from the last pulse until the first one that has caught up. An activity whose own markers step back is in doubt until they catch up too. A time that's over `--wait` ahead is taken as garbled, and isn't waited for.
+- After a marker steps back in time, charge is unknown from the last pulse until the first one that has caught up. The clock counts as set back for good if the log steps back by over `--wait`, and its next shared pulse is still behind an earlier pulse. An activity that was already in doubt stays so until its next marker.
+- If the log comes back to a boot with no shared pulse in between, as after a garbled boot number or a resend, that boot's markers are still held to its earlier times.
 - Nothing is taken to be running after a restart, or after a garbled boot number, which looks like one.
 - A pulse in the device's log whose next has a lower number may be garbled. It's paired only if the bench has already seen it. If it skipped pulses of the bench's and a restart follows, the new boot's first number is low only up to the first of those.
 - A boot that counted its pulses afresh stays refused across a garbled boot number, until another boot has had two pulses.

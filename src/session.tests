@@ -331,3 +331,14 @@ test "whatever part of the log is resent, and whenever, no activity is billed wh
     }
   }
 }
+
+test "a clock that's set back for good by over a wait costs one window" (deeds: [Deed; 10]) {
+  story = tell(with_rests(deeds.filter(deed => deed is not :restart)))
+  step = each(4001, 6000, 90_000)
+  for place in 1..story.log.size {
+    if story.log[place].mark is :edge(_) { continue }
+    later = story.log[place..].map(marker => Marker { ..marker, at: marker.at - step })
+    status = story.play(story.log[..place] + later)
+    expect status.shares.unknown == 1000 and status.trackers.all(runs => not runs.is_in_doubt)
+  }
+}

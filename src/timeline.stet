@@ -1,11 +1,15 @@
 // Moves the device's markers to the bench's clock, one window at a time. A window runs from one
 // paired pulse to the next. If anything casts doubt on a window, none of its markers are placed.
 import ./input { Activity, Edge, Marker }
+import ./order { Order }
 import ./pulses { Entry }
 import ./units { Time }
 
 // A device whose clock has stopped could otherwise fill one window forever.
 const max_window_edges = 100_000
+
+// A log of ever new boots could otherwise fill memory.
+const max_left_boots = 16
 
 pub type DriftPercent = Int where 1 <= it <= 50
 
@@ -29,8 +33,11 @@ pub type Timeline {
   last_boot: Int? = none,
   named: [Bool; 3] = [false; 3],  // whether each activity has had an edge, in any boot
   running: Set<Activity> = Set(),
-  latest: Time = 0,                // how far this boot's markers have got, on the device's clock
-  edge_times: [Time; 3] = [0; 3],  // the same for each activity's edges
+  order: Order,  // of this boot's markers
+
+  // The same for boots that the log has left since the last shared pulse. It comes back to one
+  // after a garbled boot number, or a resend that reaches into an earlier boot.
+  left_boots: Map<Int, Order> = Map(),
   window: Window? = none,
   pub readonly events: List<Event> = [],
   pub readonly restarts: Int = 0,
@@ -99,7 +106,7 @@ spec fn ends_in_doubt(events: [Event], activity: Activity) -> Bool {
 }
 
 pub fn Timeline.new(max_window: Duration, max_drift: DriftPercent) -> Timeline {
-  Timeline { max_window: max_window.micros(), max_drift }
+  Timeline { max_window: max_window.micros(), max_drift, order: Order(max_window.micros()) }
 }
 
 // Returns the events that have been settled since the last call.
@@ -154,8 +161,11 @@ pub fn Timeline.add(edit self, entry: Entry) {
   if marker.mark is :edge(edge) {
     @add_edge(marker.at, edge)
   } else if bench_time is some(bench) {
+    @left_boots.clear()
+    was_overtaken = @order.settle(marker.at)
+
     // A marker that overtook this pulse is already in the books, so a window can't start here.
-    if marker.at < @latest {
+    if was_overtaken {
       @rejected_windows += 1
     } else {
       @add_anchor(Anchor { device: marker.at, bench })
@@ -197,20 +207,23 @@ fn Timeline.check_clock(edit self, marker: Marker) {
   if replace(edit @last_boot, marker.boot) is some(boot) and marker.boot != boot {
     @reject_window()
     @running.clear()
-    @latest = 0
-    @edge_times = [0; 3]
+    @switch_order(boot, marker.boot)
     @restarts += 1
     @events.push(:restart)
-  } else if marker.at < @latest or @is_window_too_long(marker.at) {
-    @reject_window()
   }
 
-  @latest = @later_of(@latest, marker.at)
+  was_overtaken = @order.add_marker(marker)
+  if was_overtaken or @is_window_too_long(marker.at) { @reject_window() }
 }
 
-// A time that's over a whole wait ahead is taken as garbled, or the log might never catch up.
-fn Timeline.later_of(self, seen: Time, now: Time) -> Time {
-  if seen - now > @max_window { now } else { max(seen, now) }
+fn Timeline.switch_order(edit self, from_boot: Int, to_boot: Int) {
+  left = replace(edit @order, Order(@max_window))
+  if @left_boots.swap_remove(to_boot) is some(earlier) {
+    @order = earlier
+    @order.resume()
+  }
+
+  if @left_boots.size < max_left_boots { @left_boots[from_boot] = left }
 }
 
 fn Timeline.is_window_too_long(self, now: Time) -> Bool {
@@ -229,9 +242,7 @@ fn Timeline.add_edge(edit self, at: Time, edge: Edge) {
   }
 
   // If an activity's edges overtook each other, the last to come needn't be the last that happened.
-  seen = @edge_times[Int(activity)]
-  @edge_times[Int(activity)] = @later_of(seen, at)
-  was_overtaken = at < seen
+  was_overtaken = @order.add_edge(activity, at)
   if not is_expected or was_overtaken { @reject_window() }
   if not is_expected and edge is :begin(_, _) { @events.push(:lost_end(activity)) }
   if edit @window is some(window) { window.edges.push((at, edge)) } else { @add_unplaced(edge) }

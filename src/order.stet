@@ -1,0 +1,80 @@
+// Follows how far one boot's markers have got on the device's clock, to notice those that step
+// back. A marker alone can't show whether it's old or the one before it was garbled. A shared pulse
+// can, since one that's resent is never paired again.
+import ./input { Activity, Marker }
+import ./units { Time }
+
+// If no pulse is shared for this many markers, only the latest of their times is kept.
+const max_recent = 1000
+
+// How far a series of markers has got.
+type Progress {
+  latest: Time = 0,
+  settled: Time = 0,        // `latest`, as of the last shared pulse
+  recent: List<Time> = [],  // the times since then
+
+  // Whether its true latest time is unknown, so that each shared pulse has to stand in for it.
+  is_adrift: Bool = false,
+}
+
+pub type Order {
+  wait: Int,  // in microseconds
+  markers: Progress = Progress {},
+  edges: [Progress; 3] = [Progress {}, Progress {}, Progress {}],  // for each activity
+  latest_pulse: Time = 0,
+  has_jumped: Bool = false,  // whether it has gone back by over a wait since the last shared pulse
+}
+
+pub fn Order.new(wait: Int) -> Order { Order { wait } }
+
+// Takes every marker, and returns whether an earlier line was ahead of it.
+pub fn Order.add_marker(edit self, marker: Marker) -> Bool {
+  if marker.mark is :pulse(_) { @latest_pulse = max(@latest_pulse, marker.at) }
+  if @markers.latest - marker.at > @wait { @has_jumped = true }
+  @markers.add(marker.at)
+}
+
+// Returns whether an earlier edge of the same activity was ahead of it.
+pub fn Order.add_edge(edit self, activity: Activity, at: Time) -> Bool {
+  @edges[Int(activity)].add(at)
+}
+
+// Stops waiting for the times that this shared pulse shows to be wrong. Returns whether any other
+// is ahead of it.
+pub fn Order.settle(edit self, pulse: Time) -> Bool {
+  is_set_back = replace(edit @has_jumped, false) and pulse < @latest_pulse
+  limit = if is_set_back { pulse } else { pulse + @wait }
+  @latest_pulse = pulse
+  @markers.settle(pulse, limit)
+  for edit progress in @edges { progress.settle(pulse, limit) }
+  pulse < @markers.latest
+}
+
+// For when the log comes back to this boot. It may be a new one with the same number, whose next
+// shared pulse then looks like a clock that was set back.
+pub fn Order.resume(edit self) { @has_jumped = true }
+
+fn Progress.add(edit self, at: Time) -> Bool {
+  if @recent.size >= max_recent { @recent = [@latest] }
+  @recent.push(at)
+  @latest = max(@latest, at)
+  at < @latest
+}
+
+// Forgets the times after `limit`.
+fn Progress.settle(edit self, pulse: Time, limit: Int) {
+  var believed: Time = 0
+  if @settled <= limit { believed = @settled } else { @is_adrift = true }
+  for at in @recent {
+    if at > limit {
+      @is_adrift = true
+    } else if at >= believed {
+      believed = at
+      @is_adrift = false
+    }
+  }
+
+  @settled = if @is_adrift { max(believed, pulse) } else { believed }
+  @latest = @settled
+  @recent.clear()
+}
