@@ -1416,3 +1416,38 @@ test "so does a resend with its pulses, until the radio's next marker" with scen
   earlier = log_before_resend.replace("1 16100000 begin turn\n1 16300000 end turn\n", "")
   expect replay(readings, earlier + markers) == CommandResult { stdout }
 }
+
+test "a begin that's garbled far ahead spoils only its own window" with scenarios {
+  readings = steady_readings(8, 1000)
+  markers = """
+    1 0 pulse 1
+    1 100000 begin turn
+    1 300000 end turn
+    1 1000000 pulse 2
+    1 91400000 begin radio
+    1 2000000 pulse 3
+    1 3000000 pulse 4
+    1 3600000 end radio
+    1 4000000 pulse 5
+    1 4100000 begin turn
+    1 4300000 end turn
+    1 5000000 pulse 6
+    1 95400000 begin radio
+    1 5800000 end radio
+    1 6000000 pulse 7
+    1 7000000 pulse 8
+    1 7100000 begin turn
+    1 7300000 end turn
+    1 8000000 pulse 9
+
+    """
+  stdout = """
+    average at_us=8000000 activity=turn count=3 left_out=0 mean_pc=200000000
+    average at_us=8000000 activity=refresh count=0 left_out=0
+    average at_us=8000000 activity=radio count=0 left_out=2
+    health at_us=8000000 missing_us=0 merged_readings=0 restarts=0 unmatched_pulses=0 rejected_windows=2
+    final at_us=8000000 measured_pc=8000000000 turn_pc=600000000 refresh_pc=0 radio_pc=1600000000 idle_pc=3800000000 unknown_pc=2000000000 waiting_pc=0
+
+    """
+  expect replay(readings, markers) == CommandResult { stdout }
+}
