@@ -336,9 +336,48 @@ test "a clock that's set back for good by over a wait costs one window" (deeds: 
   story = tell(with_rests(deeds.filter(deed => deed is not :restart)))
   step = each(4001, 6000, 90_000)
   for place in 1..story.log.size {
-    if story.log[place].mark is :edge(_) { continue }
     later = story.log[place..].map(marker => Marker { ..marker, at: marker.at - step })
     status = story.play(story.log[..place] + later)
     expect status.shares.unknown == 1000 and status.trackers.all(runs => not runs.is_in_doubt)
   }
+}
+
+// A begin or an end, whose time may be garbled to some 100 s ahead or more.
+data Stamp { activity: input.Activity, ahead: u8? }
+
+test "edges that are garbled far ahead cost their own windows, and take effect in their places" (
+  windows: [List<Stamp>; 4],
+) {
+  var log = List<Text>(), running = Set<input.Activity>(), expected = Shares {}
+  for i, stamps in windows {
+    var lines = ""
+    for stamp in stamps {
+      is_begin = not running.swap_remove(stamp.activity) and running.add(stamp.activity)
+      at = if stamp.ahead is some(ahead) { (100 + Int(ahead)) * 1_000_000 } else { i * 2000 }
+      lines.add("1 {at} {if is_begin { "begin" } else { "end" }} {stamp.activity.name}\n")
+    }
+
+    log += [lines, ""]
+    drawn = true_shares(running, 1000)
+    is_spoiled = stamps.any(stamp => stamp.ahead is not none)
+    expected = expected.plus(if is_spoiled { Shares { unknown: 1000 } } else { drawn }).plus(drawn)
+  }
+
+  status = final_status(log.map(lines => lines[..]))
+  expect status.shares == expected and status.trackers.all(runs => not runs.is_in_doubt)
+}
+
+test "an edge is garbled only if it's over a whole wait ahead of the next shared pulse" {
+  (at, is_garbled) = each((1_001_000, false), (1_001_001, true))
+  status = final_status(["1 {at} begin radio\n1 200 end radio", ""])
+  expect status.trackers[2].is_in_doubt != is_garbled
+  expect status.shares.unknown == if is_garbled { 1000 } else { 2000 }
+}
+
+test "a garbled time doesn't excuse a damaged line or a resent marker" {
+  fault = each("garbage", "1 100 begin radio")
+  garbled = "1 99001100 end radio\n"
+  (same, later) = each((fault, ""), ("", fault))
+  status = final_status(["1 100 begin radio", "{garbled}{same}", later, ""])
+  expect status.shares.radio == 900 and status.trackers[2].is_in_doubt
 }
