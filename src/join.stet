@@ -71,7 +71,7 @@ pub spec fn Join.log(self) -> [Marker?] { @booked + @matcher.held() }
 
 // Whether it's in doubt in the books, with no marker on its way to settle that.
 spec fn Join.doubts(self, activity: Activity) -> Bool {
-  @ledger.doubts(activity) and not @timeline.holds(activity)
+  @ledger.doubts(activity) and not @timeline.holds(activity) and not @timeline.may_trust(activity)
 }
 
 pub fn Join.new(settings: Settings) -> Join {
@@ -231,7 +231,9 @@ fn Join.add_entry(edit self, entry: Entry) {
 // Whether none of the events in this range settles a doubt about the activity.
 spec fn keeps_doubt(events: [Event], from: Int, to: Int, activity: Activity) -> Bool {
   every i in max(from, 0)..min(to, events.size) {
-    events[i] is not :restart and not (events[i] is :edge(edge) and edge.activity() == activity)
+    events[i] is not :restart
+      and events[i] != :trust(activity)
+      and not (events[i] is :edge(edge) and edge.activity() == activity)
   }
 }
 

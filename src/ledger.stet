@@ -242,11 +242,12 @@ pub fn Ledger.apply(edit self, event: Event) -> Run? {
     @shares == Shares { ..old @shares, unknown: @shares.unknown }
   }
 
-  // Only the activity's own edge, or a restart, ends a doubt.
+  // Only the activity's own edge, trust in that edge, or a restart ends a doubt.
   claim every activity: Activity {
     @doubts(activity) == match event {
       :doubt(doubted) if doubted == activity => true
       :edge(:begin(named, _) | :end(named)) if named == activity => false
+      :trust(trusted) if trusted == activity => false
       :restart => false
       else => (old self).doubts(activity)
     }
@@ -265,6 +266,7 @@ pub fn Ledger.apply(edit self, event: Event) -> Run? {
       each_tracker.spoil()
     }
     :doubt(activity) => @trackers[Int(activity)].doubt()
+    :trust(activity) => @trackers[Int(activity)].trust()
     :lost_end(activity) => if @tracker(activity).belief() == true {
       moved = @shares.take_back(activity, @shares_at_begin[Int(activity)])
       @trackers[Int(activity)].add_to_share(-moved)

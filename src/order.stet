@@ -1,6 +1,7 @@
 // Follows how far one boot's markers have got on the device's clock, to notice those that step
 // back. A marker alone can't show whether it's old or the one before it was garbled. A shared pulse
 // can, since one that's resent is never paired again.
+import arrays
 import ./input { Activity, Marker }
 import ./units { Time }
 
@@ -21,8 +22,15 @@ pub type Order {
   wait: Int,  // in microseconds
   markers: Progress = Progress {},
   edges: [Progress; 3] = [Progress {}, Progress {}, Progress {}],  // for each activity
-  latest_pulse: Time = 0,
+  shared_pulse: Time = 0,  // the last one
+  latest_pulse: Time = 0,  // from that one on, shared or not
   has_jumped: Bool = false,  // whether it has gone back by over a wait since the last shared pulse
+}
+
+// How things stand at a shared pulse, once the wrong times are left aside.
+pub data Verdict {
+  was_overtaken: Bool,     // whether a marker is still ahead of the pulse
+  is_in_order: [Bool; 3],  // for each activity's last edge since the shared pulse before
 }
 
 pub fn Order.new(wait: Int) -> Order { Order { wait } }
@@ -39,15 +47,24 @@ pub fn Order.add_edge(edit self, activity: Activity, at: Time) -> Bool {
   @edges[Int(activity)].add(at)
 }
 
-// Stops waiting for the times that this shared pulse shows to be wrong. Returns whether any other
-// is ahead of it.
-pub fn Order.settle(edit self, pulse: Time) -> Bool {
+// Stops waiting for the times that this shared pulse shows to be wrong.
+pub fn Order.settle(edit self, pulse: Time) -> Verdict {
   is_set_back = replace(edit @has_jumped, false) and pulse < @latest_pulse
   limit = if is_set_back { pulse } else { pulse + @wait }
+  is_in_order = arrays.map(@edges, progress => {
+    last = progress.recent.last() else return false
+
+    // It's garbled, and takes effect at its place, unless it's from before the clock was set back.
+    if last > limit { return not is_set_back }
+    earliest = if is_set_back { pulse - @wait } else { max(@shared_pulse, progress.settled) }
+    last >= earliest and not progress.recent.any(at => last < at <= limit)
+  })
+
+  @shared_pulse = pulse
   @latest_pulse = pulse
   @markers.settle(pulse, limit)
   for edit progress in @edges { progress.settle(pulse, limit) }
-  pulse < @markers.latest
+  Verdict { was_overtaken: pulse < @markers.latest, is_in_order }
 }
 
 // For when the log comes back to this boot. It may be a new one with the same number, whose next

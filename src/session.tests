@@ -126,7 +126,7 @@ test "an end that overtook three markers doesn't leave its activity charged" {
 
 test "a marker's time that's garbled far into the future doesn't spoil the rest of the run" {
   status = final_status(["1 99999100 begin radio\n1 200 end radio", "1 1100 begin radio", ""])
-  expect status.shares == Shares { radio: 1900, unknown: 1100 }
+  expect status.shares == Shares { radio: 1900, idle: 100, unknown: 1000 }
 }
 
 type Gap = Int where 1 <= it <= 800

@@ -18,7 +18,8 @@ pub type Event =
   | stretch(from: Time, to: Time)  // bench time in which nothing began or ended
   | edge(Edge)
   | unknown_time        // time passed here that can't be placed
-  | doubt(Activity)     // it may have begun or ended unseen, which only its next edge can settle
+  | doubt(Activity)     // it may have begun or ended unseen
+  | trust(Activity)     // its last edge only seemed to step back, because an earlier time was wrong
   | lost_end(Activity)  // it's about to begin again, though no end was read
   | restart
 
@@ -31,7 +32,8 @@ pub type Timeline {
   max_window: Int,  // in microseconds
   max_drift: DriftPercent,
   last_boot: Int? = none,
-  named: [Bool; 3] = [false; 3],  // whether each activity has had an edge, in any boot
+  named: [Bool; 3] = [false; 3],         // whether each activity has had an edge, in any boot
+  stepped_back: [Bool; 3] = [false; 3],  // whether each is in a doubt that the next pulse may lift
   running: Set<Activity> = Set(),
   order: Order,  // of this boot's markers
 
@@ -43,6 +45,9 @@ pub type Timeline {
   pub readonly restarts: Int = 0,
   pub readonly rejected_windows: Int = 0,
 }
+  claim every activity: Activity {
+    if @stepped_back[Int(activity)] { @window is none }
+  }
 
 // Where the open window starts on the bench's clock, if there is one.
 pub spec fn Timeline.opened_at(self) -> Time? { (try @window).opening.bench }
@@ -51,6 +56,8 @@ pub spec fn Timeline.opened_at(self) -> Time? { (try @window).opening.bench }
 pub spec fn Timeline.boot(self) -> Int? { @last_boot }
 
 pub spec fn Timeline.has_named(self, activity: Activity) -> Bool { @named[Int(activity)] }
+
+pub spec fn Timeline.may_trust(self, activity: Activity) -> Bool { @stepped_back[Int(activity)] }
 
 // Whether an edge of the activity is waiting for the next pulse.
 pub spec fn Timeline.holds(self, activity: Activity) -> Bool {
@@ -137,15 +144,18 @@ pub fn Timeline.add(edit self, entry: Entry) {
 
   // Doubt about each named activity is the last word about a damaged line.
   claim every activity: Activity {
-    if entry is :damaged and @has_named(activity) { ends_in_doubt(@events, activity) }
+    if entry is :damaged and @has_named(activity) {
+      ends_in_doubt(@events, activity) and not @may_trust(activity)
+    }
   }
 
-  // No restart, edge, doubt or lost end is made up.
+  // No restart, edge, doubt, trust or lost end is made up.
   claim every event in @events {
     match event {
       :restart => is_restart((old self).boot(), entry)
       :edge(edge) => (old self).holds(edge.activity()) or is_edge_of(entry, edge.activity())
       :doubt(activity) => @has_named(activity)
+      :trust(activity) => (old self).may_trust(activity)
       :lost_end(activity) =>
         is_edge_of(entry, activity) and not is_restart((old self).boot(), entry)
       else => true
@@ -156,20 +166,18 @@ pub fn Timeline.add(edit self, entry: Entry) {
     if @holds(activity) { (old self).holds(activity) or is_edge_of(entry, activity) }
   }
 
+  claim every activity: Activity {
+    if @may_trust(activity) {
+      (old self).may_trust(activity) or is_edge_of(entry, activity)
+    }
+  }
+
   :marker(marker, bench_time) = entry else return @add_damage()
   @check_clock(marker)
   if marker.mark is :edge(edge) {
     @add_edge(marker.at, edge)
   } else if bench_time is some(bench) {
-    @left_boots.clear()
-    was_overtaken = @order.settle(marker.at)
-
-    // A marker that overtook this pulse is already in the books, so a window can't start here.
-    if was_overtaken {
-      @rejected_windows += 1
-    } else {
-      @add_anchor(Anchor { device: marker.at, bench })
-    }
+    @add_shared_pulse(Anchor { device: marker.at, bench })
   }
 }
 
@@ -185,6 +193,7 @@ pub fn Timeline.finish(edit self) {
 // The line could have been any marker.
 fn Timeline.add_damage(edit self) {
   @reject_window()
+  @stepped_back = [false; 3]
   @doubt_named()
 }
 
@@ -207,6 +216,7 @@ fn Timeline.check_clock(edit self, marker: Marker) {
   if replace(edit @last_boot, marker.boot) is some(boot) and marker.boot != boot {
     @reject_window()
     @running.clear()
+    @stepped_back = [false; 3]
     @switch_order(boot, marker.boot)
     @restarts += 1
     @events.push(:restart)
@@ -243,10 +253,26 @@ fn Timeline.add_edge(edit self, at: Time, edge: Edge) {
 
   // If an activity's edges overtook each other, the last to come needn't be the last that happened.
   was_overtaken = @order.add_edge(activity, at)
+  @stepped_back[Int(activity)] = was_overtaken
   if not is_expected or was_overtaken { @reject_window() }
   if not is_expected and edge is :begin(_, _) { @events.push(:lost_end(activity)) }
   if edit @window is some(window) { window.edges.push((at, edge)) } else { @add_unplaced(edge) }
   if was_overtaken { @events.push(:doubt(activity)) }
+}
+
+fn Timeline.add_shared_pulse(edit self, pulse: Anchor) {
+  @left_boots.clear()
+  verdict = @order.settle(pulse.device)
+  for activity in Activity.all {
+    if @stepped_back[Int(activity)] and verdict.is_in_order[Int(activity)] {
+      @events.push(:trust(activity))
+    }
+  }
+
+  @stepped_back = [false; 3]
+
+  // A marker that overtook this pulse is already in the books, so a window can't start here.
+  if verdict.was_overtaken { @rejected_windows += 1 } else { @add_anchor(pulse) }
 }
 
 fn Timeline.add_anchor(edit self, closing: Anchor) {

@@ -107,11 +107,13 @@ pub fn Tracker.spoil(edit self) {
   if @is_running() { @state = :spoiled }
 }
 
-// The doubt lasts until the next begin, end or reset.
+// The doubt lasts until the next begin, end, trust or reset.
 pub fn Tracker.doubt(edit self) {
   @spoil()
   @is_in_doubt = true
 }
+
+pub fn Tracker.trust(edit self) { @is_in_doubt = false }
 
 // For when the activity is known to have stopped, though no end was seen.
 pub fn Tracker.reset(edit self) {
