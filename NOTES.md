@@ -23,7 +23,7 @@ None.
 ## Other rules
 - A live reading's wait ends when either the bench's clock or the worker's own has moved on by `--wait`. Markers that have already arrived are used before either clock ends a wait: the backlog, and up to 1 MB more for each chunk of readings. If the worker's clock leaves nothing waiting, a status is printed.
 - In a replay, only the bench's clock ends a reading's wait. If a wanted marker doesn't come for a whole `--wait`, the readings go on without it until markers come again. A damaged line counts as a marker here, and a comment doesn't. But bytes that have already arrived are always read first, so an endless flood such as /dev/zero holds up a replay.
-- After a marker steps back in time, charge is unknown from the last pulse until the first one that has caught up. The clock counts as set back for good if the log steps back by over `--wait`, and its next shared pulse is still behind an earlier pulse. An activity that was already in doubt stays so until its next marker.
+- After a marker steps back in time, charge is unknown from the last pulse until the first one that has caught up. The clock counts as set back for good if the log steps back by over `--wait`, and its next shared pulse is still behind an earlier pulse. An activity that was already in doubt stays so until its next marker. After that, a time that's over `--wait` ahead, but older than the activity's latest on the old clock, is taken as resent and not as garbled, by rule 15.
 - An activity's marker that follows a garbled time in the same window shows as `in_doubt=1` until the next shared pulse. It stays in doubt if it's also older than the last shared pulse, or than a sound marker of its own.
 - If the log comes back to a boot with no shared pulse in between, as after a garbled boot number or a resend, that boot's markers are still held to its earlier times.
 - Nothing is taken to be running after a restart, or after a garbled boot number, which looks like one.

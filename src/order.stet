@@ -13,6 +13,7 @@ type Progress {
   latest: Time = 0,
   settled: Time = 0,        // `latest`, as of the last shared pulse
   recent: List<Time> = [],  // the times since then
+  former: Time = 0,         // how far it had got before the clock was set back
 
   // Whether its true latest time is unknown, so that each shared pulse has to stand in for it.
   is_adrift: Bool = false,
@@ -44,18 +45,20 @@ pub fn Order.add_marker(edit self, marker: Marker) -> Bool {
 
 // Returns whether an earlier edge of the same activity was ahead of it.
 pub fn Order.add_edge(edit self, activity: Activity, at: Time) -> Bool {
-  @edges[Int(activity)].add(at)
+  edit progress = @edges[Int(activity)]
+  progress.add(at) or @shared_pulse + @wait < at < progress.former
 }
 
 // Stops waiting for the times that this shared pulse shows to be wrong.
 pub fn Order.settle(edit self, pulse: Time) -> Verdict {
   is_set_back = replace(edit @has_jumped, false) and pulse < @latest_pulse
   limit = if is_set_back { pulse } else { pulse + @wait }
+  for edit progress in @edges { progress.recall_former(pulse) }
   is_in_order = arrays.map(@edges, progress => {
     last = progress.recent.last() else return false
 
     // It's garbled, and takes effect at its place, unless it's from before the clock was set back.
-    if last > limit { return not is_set_back }
+    if last > limit { return not is_set_back and last >= progress.former }
     earliest = if is_set_back { pulse - @wait } else { max(@shared_pulse, progress.settled) }
     last >= earliest and not progress.recent.any(at => last < at <= limit)
   })
@@ -78,20 +81,26 @@ fn Progress.add(edit self, at: Time) -> Bool {
   at < @latest
 }
 
+// Once the clock is past the former time, that counts again. The pulse that seemed to set it back
+// may only have been garbled.
+fn Progress.recall_former(edit self, pulse: Time) {
+  if @former > pulse { return }
+  @settled = max(@settled, @former)
+  @latest = max(@latest, @former)
+}
+
 // Forgets the times after `limit`.
 fn Progress.settle(edit self, pulse: Time, limit: Int) {
-  var believed: Time = 0
-  if @settled <= limit { believed = @settled } else { @is_adrift = true }
-  for at in @recent {
-    if at > limit {
-      @is_adrift = true
-    } else if at >= believed {
-      believed = at
-      @is_adrift = false
-    }
+  if @latest > limit {
+    if @settled > limit { @former = max(@former, replace(edit @settled, 0)) }
+    @recent.retain(at => at <= limit)
+    @latest = max(@settled, @recent.max() else 0)
+    @is_adrift = true
+  } else if @latest > @settled {
+    @is_adrift = false
   }
 
-  @settled = if @is_adrift { max(believed, pulse) } else { believed }
-  @latest = @settled
+  if @is_adrift { @latest = max(@latest, pulse) }
+  @settled = @latest
   @recent.clear()
 }

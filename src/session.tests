@@ -381,3 +381,12 @@ test "a garbled time doesn't excuse a damaged line or a resent marker" {
   status = final_status(["1 100 begin radio", "{garbled}{same}", later, ""])
   expect status.shares.radio == 900 and status.trackers[2].is_in_doubt
 }
+
+test "nor does a clock that's set back, or a pulse whose time is garbled" {
+  story = tell(with_rests(with_rests([:toggle(:radio), :toggle(:radio)])))
+  (resent_at, from, length) = (each(5..12), each(5..12), each(1, 99))
+  var log = copy story.log
+  for edit marker in log[from..min(from + length, log.size)] { marker.at -= 50_000 }
+  log.insert(resent_at, story.log[1])
+  expect story.play(log).trackers[2].is_in_doubt
+}
