@@ -5,7 +5,7 @@
 type Stage = first_was_low | first_was_sound | judged
 
 pub type Numbering {
-  last_paired: Int = -1,
+  pub readonly last_paired: Int = -1,
 
   // A boot's first number is low up to here. It's `last_paired`, except just after a pair that
   // skipped some of the bench's pulses, since that number may have been garbled upward.

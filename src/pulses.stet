@@ -142,7 +142,7 @@ fn Matcher.bench_time_of(self, number: Int) -> Time? {
 // Returns the bench's time for the pulse. If that skips some of the bench's pulses, they're kept
 // until the device's next one bears it out.
 fn Matcher.pair(edit self, pulse: DevicePulse) -> Time? {
-  if replace(edit @previous, pulse) is some(previous) and not pulse.contradicts(previous) {
+  if replace(edit @previous, pulse) is some(previous) and @bears_out(previous, pulse) {
     while @bench.first() is some(first) and first.number <= previous.number { @bench.pop_front() }
   }
 
@@ -153,7 +153,8 @@ fn Matcher.pair(edit self, pulse: DevicePulse) -> Time? {
   bench_time
 }
 
-// Whether one of the two numbers is wrong. An older pulse that's resent says nothing about that.
-fn DevicePulse.contradicts(self, previous: DevicePulse) -> Bool {
-  @number < previous.number and (@boot != previous.boot or @at >= previous.at)
+// A lower number puts the previous one in question, unless that was paired and this is a resend.
+fn Matcher.bears_out(self, previous: DevicePulse, pulse: DevicePulse) -> Bool {
+  is_resent = pulse.boot == previous.boot and pulse.at < previous.at
+  pulse.number >= previous.number or (is_resent and previous.number == @numbering.last_paired)
 }

@@ -77,3 +77,24 @@ test "a bench whose clock has really stepped back is paired from that pulse on" 
   matcher.add_marker(pulse(3))
   expect matcher.next() == :marker(pulse(3), 100)
 }
+
+test "a resent pulse is paired only if no later one has been" {
+  is_log_late = each(false, true)
+  expected: List<Int> = if is_log_late { [3] } else { [1, 3] }
+  var matcher = Matcher.new(1ms), paired = List<Int>()
+  var log = Deque.of([3, 1, 3].map(number => Marker { ..pulse(number), at: number }))
+  for number in 1..=3 {
+    matcher.add_bench_pulse(Pulse { number, at: number }, reached: number)
+    if is_log_late and number < 3 { continue }
+    loop {
+      while matcher.next() is some(entry) {
+        if entry is :marker(_, some(at)) { paired.push(at) }
+      }
+
+      if not matcher.wants_markers() { break }
+      matcher.add_marker(log.pop_front() else break)
+    }
+  }
+
+  expect paired == expected
+}
