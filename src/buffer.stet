@@ -270,6 +270,13 @@ pub fn Buffer.remove_overlapping(edit self, from: Time, to: Time) -> Charge {
   // A clock that steps back hits each block in turn, so closing up behind each would take too long.
   var removed: Charge = 0
   for i in @count_ended_by(from)..@blocks.size {
+    invariant every j, now in @blocks.items() {
+      was = (old @blocks)[j]
+      now.start == was.start
+        and now.end == was.end
+        and now.has_gap == (was.has_gap or (j < i and from < was.end))
+    }
+
     block = @blocks[i]
     if block.start - block.cut_us >= to { break }
     removed += block.charge

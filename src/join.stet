@@ -284,9 +284,11 @@ fn apply_events(
     }
   }
 
-  // No doubt is made up.
+  // No doubt is made up, or outlasts a restart.
   claim every activity: Activity {
-    if books.doubts(activity) { (old books).doubts(activity) or events.has(:doubt(activity)) }
+    if books.doubts(activity) {
+      ((old books).doubts(activity) and not events.has(:restart)) or events.has(:doubt(activity))
+    }
   }
 
   for done, event in events {

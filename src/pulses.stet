@@ -130,6 +130,8 @@ pub fn Matcher.next(edit self) -> Entry? {
 }
 
 fn Matcher.bench_time_of(self, number: Int) -> Time? {
+  claim if result is some(at) { @bench.items().has(Pulse { number, at }) }
+
   if number > (try @bench.last()).number { return none }
   for pulse in @bench {
     if pulse.number == number { return pulse.at }
@@ -142,8 +144,14 @@ fn Matcher.bench_time_of(self, number: Int) -> Time? {
 // Returns the bench's time for the pulse. If that skips some of the bench's pulses, they're kept
 // until the device's next one bears it out.
 fn Matcher.pair(edit self, pulse: DevicePulse) -> Time? {
+  claim if result is some(at) { (old @bench).items().has(Pulse { number: pulse.number, at }) }
+
   if replace(edit @previous, pulse) is some(previous) and @bears_out(previous, pulse) {
-    while @bench.first() is some(first) and first.number <= previous.number { @bench.pop_front() }
+    while @bench.first() is some(first) and first.number <= previous.number {
+      invariant every kept in @bench.items() { (old @bench).items().has(kept) }
+
+      @bench.pop_front()
+    }
   }
 
   if not @numbering.admit(pulse.boot, pulse.number) { return none }

@@ -149,6 +149,12 @@ pub fn Timeline.add(edit self, entry: Entry) {
     }
   }
 
+  // A restart is passed on, and a sound line casts doubt only on its own activity.
+  claim if is_restart((old self).boot(), entry) { @events.has(:restart) }
+  claim every event in @events {
+    if event is :doubt(activity) { entry is :damaged or is_edge_of(entry, activity) }
+  }
+
   // No restart, edge, doubt, trust or lost end is made up.
   claim every event in @events {
     match event {
@@ -199,6 +205,10 @@ fn Timeline.add_damage(edit self) {
 
 // The others are taken as off. The device may never use them, and then no edge would end the doubt.
 fn Timeline.doubt_named(edit self) {
+  claim every activity: Activity {
+    if @has_named(activity) { ends_in_doubt(@events, activity) }
+  }
+
   claim @events.size >= old @events.size and every i, event in @events {
     if i < old @events.size {
       event == (old @events)[i]
@@ -213,6 +223,22 @@ fn Timeline.doubt_named(edit self) {
 }
 
 fn Timeline.check_clock(edit self, marker: Marker) {
+  proved require @events.is_empty()
+  spec has_restarted = (old self).boot() is some(earlier) and marker.boot != earlier
+  claim are_unplaced(@events) and @boot() == marker.boot
+  claim if @window is none {
+    old @window is none or are_abandoned(@events)
+  } else {
+    identical(@window, old @window) and @events.is_empty() and not has_restarted
+  }
+
+  claim if has_restarted { @events.last() is some(:restart) }
+  claim every event in @events {
+    event is :unknown_time
+      or (event is :restart and has_restarted)
+      or (event is :edge(edge) and (old self).holds(edge.activity()))
+  }
+
   if replace(edit @last_boot, marker.boot) is some(boot) and marker.boot != boot {
     @reject_window()
     @running.clear()
@@ -242,6 +268,31 @@ fn Timeline.is_window_too_long(self, now: Time) -> Bool {
 }
 
 fn Timeline.add_edge(edit self, at: Time, edge: Edge) {
+  proved require are_unplaced(@events) and (@window is none or @events.is_empty())
+  claim are_unplaced(@events)
+  claim if @window is none {
+    old @window is none or are_abandoned(@events)
+  } else {
+    @opened_at() == (old self).opened_at() and @events.is_empty()
+  }
+
+  claim every other: Activity {
+    if @holds(other) { (old self).holds(other) or other == edge.activity() }
+  }
+
+  claim @events.size >= old @events.size and every i, event in @events {
+    if i < old @events.size {
+      event == (old @events)[i]
+    } else {
+      match event {
+        :edge(added) => added == edge or (old self).holds(added.activity())
+        :doubt(other) => other == edge.activity()
+        :lost_end(other) => other == edge.activity() and (old @running).has(other)
+        else => event is :unknown_time
+      }
+    }
+  }
+
   activity = edge.activity()
   @named[Int(activity)] = true
 
@@ -253,29 +304,45 @@ fn Timeline.add_edge(edit self, at: Time, edge: Edge) {
 
   // If an activity's edges overtook each other, the last to come needn't be the last that happened.
   was_overtaken = @order.add_edge(activity, at)
-  @stepped_back[Int(activity)] = was_overtaken
   if not is_expected or was_overtaken { @reject_window() }
   if not is_expected and edge is :begin(_, _) { @events.push(:lost_end(activity)) }
   if edit @window is some(window) { window.edges.push((at, edge)) } else { @add_unplaced(edge) }
   if was_overtaken { @events.push(:doubt(activity)) }
+  @stepped_back[Int(activity)] = was_overtaken
 }
 
 fn Timeline.add_shared_pulse(edit self, pulse: Anchor) {
   @left_boots.clear()
   verdict = @order.settle(pulse.device)
-  for activity in Activity.all {
-    if @stepped_back[Int(activity)] and verdict.is_in_order[Int(activity)] {
-      @events.push(:trust(activity))
-    }
-  }
-
-  @stepped_back = [false; 3]
+  @lift_doubts(verdict.is_in_order)
 
   // A marker that overtook this pulse is already in the books, so a window can't start here.
   if verdict.was_overtaken { @rejected_windows += 1 } else { @add_anchor(pulse) }
 }
 
+fn Timeline.lift_doubts(edit self, is_in_order: [Bool; 3]) {
+  claim every activity: Activity { not @may_trust(activity) }
+  claim if @window is not none { @events == old @events }
+  claim @events.size >= old @events.size and every i, event in @events {
+    if i < old @events.size {
+      event == (old @events)[i]
+    } else {
+      event is :trust(activity) and (old self).may_trust(activity)
+    }
+  }
+
+  for activity in Activity.all {
+    if @stepped_back[Int(activity)] and is_in_order[Int(activity)] {
+      @events.push(:trust(activity))
+    }
+  }
+
+  @stepped_back = [false; 3]
+}
+
 fn Timeline.add_anchor(edit self, closing: Anchor) {
+  proved require every activity: Activity { not @may_trust(activity) }
+
   if @window is some(window) and clocks_agree(window.opening, closing, @max_drift) {
     @events.append(window.place(closing))
   } else {
