@@ -147,11 +147,7 @@ fn Matcher.pair(edit self, pulse: DevicePulse) -> Time? {
   claim if result is some(at) { (old @bench).items().has(Pulse { number: pulse.number, at }) }
 
   if replace(edit @previous, pulse) is some(previous) and @bears_out(previous, pulse) {
-    while @bench.first() is some(first) and first.number <= previous.number {
-      invariant every kept in @bench.items() { (old @bench).items().has(kept) }
-
-      @bench.pop_front()
-    }
+    while @bench.first() is some(first) and first.number <= previous.number { @bench.pop_front() }
   }
 
   if not @numbering.admit(pulse.boot, pulse.number) { return none }
