@@ -17,7 +17,7 @@ None.
 11. A percentile covers the same runs and costs as its line's `mean_pc`. It's exactly the cost at place P × `count` ÷ 100, rounded up, in rising order, and is then rounded down to three significant digits. So `p50_pc` ≤ `p95_pc` ≤ `p99_pc`.
 12. `--percentiles` only adds its three fields, to each `average` and `kind` line whose `count` is above zero. Without it, no line has them.
 13. No run is averaged with waiting charge that a refused reading contradicts.
-14. One garbled pulse number, or pulse time on the bench, costs at most three pulse intervals, however late the markers are within the wait.
+14. One garbled pulse number, or pulse time on the bench, costs at most three pulse intervals, however late the markers are within the wait. The owner lets one exception stay, for a flood of lines behind such a pulse, which is in README.md's limits.
 15. Resent markers, older than an activity's latest, never bill it while it's off.
 
 ## Other rules

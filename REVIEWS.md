@@ -1,4 +1,5 @@
 # Reviews
+Bugs 1, 2, 5 and 6 have since been fixed, and so has the doubt after a boot banner. README.md's limits give the rest.
 
 ## 2027-01-07, at 25dcc68
 
