@@ -1,7 +1,6 @@
 // Follows how far one boot's markers have got on the device's clock, to notice those that step
 // back. A marker alone can't show whether it's old or the one before it was garbled. A shared pulse
 // can, since one that's resent is never paired again.
-import arrays
 import ./input { Activity, Marker }
 import ./units { Time }
 
@@ -53,20 +52,24 @@ pub fn Order.add_edge(edit self, activity: Activity, at: Time) -> Bool {
 pub fn Order.settle(edit self, pulse: Time) -> Verdict {
   is_set_back = replace(edit @has_jumped, false) and pulse < @latest_pulse
   limit = if is_set_back { pulse } else { pulse + @wait }
-  for edit progress in @edges { progress.recall_former(pulse) }
-  is_in_order = arrays.map(@edges, progress => {
-    last = progress.recent.last() else return false
-
-    // It's garbled, and takes effect at its place, unless it's from before the clock was set back.
-    if last > limit { return not is_set_back and last >= progress.former }
+  var is_in_order = [false; 3]
+  for i, edit progress in @edges {
+    progress.recall_former(pulse)
     earliest = if is_set_back { pulse - @wait } else { max(@shared_pulse, progress.settled) }
-    last >= earliest and not progress.recent.any(at => last < at <= limit)
-  })
+    is_in_order[i] = match progress.recent.last() {
+      // It's garbled, and takes effect at its place, unless it's from before the clock was set
+      // back.
+      some(last) if last > limit => not is_set_back and last >= progress.former
+      some(last) => last >= earliest and not progress.recent.any(at => last < at <= limit)
+      none => false
+    }
+
+    progress.settle(pulse, limit)
+  }
 
   @shared_pulse = pulse
   @latest_pulse = pulse
   @markers.settle(pulse, limit)
-  for edit progress in @edges { progress.settle(pulse, limit) }
   Verdict { was_overtaken: pulse < @markers.latest, is_in_order }
 }
 
