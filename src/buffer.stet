@@ -25,6 +25,7 @@ pub data Portion {
 pub type Buffer {
   pub readonly capacity: Capacity,
   blocks: Deque<Block> = Deque(),
+  may_have_voids: Bool = false,
   pub readonly charge: Charge = 0,
   pub readonly merged: Int = 0,  // how many readings were merged into an earlier one
 }
@@ -76,7 +77,10 @@ pub fn Buffer.add(edit self, reading: Reading) {
     }
   }
 
-  if @blocks.size >= @capacity { @blocks.retain(block => not block.is_void) }
+  if @blocks.size >= @capacity and replace(edit @may_have_voids, false) {
+    @blocks.retain(block => not block.is_void)
+  }
+
   if @blocks.size >= @capacity { @coarsen() }
   @blocks.push_back(Block { start: reading.start, end: reading.end, charge: reading.charge() })
   @charge += reading.charge()
@@ -284,6 +288,7 @@ pub fn Buffer.remove_overlapping(edit self, from: Time, to: Time) -> Charge {
   }
 
   while @blocks.last() is some(last) and last.is_void { @blocks.pop_back() }
+  @may_have_voids = true
   @charge -= removed
   removed
 }
