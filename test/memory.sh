@@ -19,6 +19,11 @@ measure() {
     close(status)
     return kb
   }
+  function is_busy(state) {
+    while ((getline < status) > 0) if ($1 == "State:") state = $2
+    close(status)
+    return state == "R"
+  }
   function mark(offset, what) { if (how != "silent") print boot, t + offset, what > "markers" }
   BEGIN {
     boot = 1
@@ -37,6 +42,9 @@ measure() {
       if (how == "faulty" && n % 7 == 0) boot++
       fflush("markers")
       fflush("readings")
+
+      # A backlog takes up to 3 MB, which would look like growth if the first one came late.
+      if (n % 200 == 0) for (tries = 0; tries < 10000 && is_busy(); tries++) {}
       if (n == pulses / 4) early = peak_kb()
     }
 
