@@ -8,7 +8,7 @@ test "a reading is sound just if it lasts up to 60 seconds" (start: Time, any_en
   expect is_sound == (1 <= end - start <= 60_000_000 and end <= 1 << 53)
 }
 
-test "a bench's pulse, with any spacing" {
+test "a bench's pulse parses with any spacing" {
   expect parse_bench_line(" pulse\t7  1000 ") == :pulse(Pulse { number: 7, at: 1000 })
 }
 
@@ -25,7 +25,7 @@ test "the largest reading has an exact charge" {
     == -128_849_018_880_000_000
 }
 
-test "each kind of marker" {
+test "a device's pulse, begin and end each parse" {
   expect parse_marker("3 50 pulse 7") == Marker { boot: 3, at: 50, mark: :pulse(7) }
   activity = each(Activity.all)
   expect parse_marker("3 50 begin {activity.name}").mark == :edge(:begin(activity, kinds.unnamed))

@@ -26,7 +26,7 @@ fn with_example(scene: fn()) {
   scenarios.run(main, autostart: false, files: files, scene)
 }
 
-test "the example, from files or standard input" with scenarios {
+test "README.md's example prints the same from files or standard input" with scenarios {
   (arguments, input) =
     each(("readings markers", ""), ("- markers", example_readings), ("readings -", example_markers))
   with_example(() => {
@@ -304,14 +304,7 @@ const not_a_marker =
   "expected BOOT TIME and then pulse NUMBER, begin ACTIVITY [KIND] or end ACTIVITY"
 
 test "a log that's joined in mid line gives the clean log's output" with scenarios {
-  readings = """
-    pulse 1 0
-    0 1000000 10
-    pulse 2 1000000
-    1000000 2000000 10
-    pulse 3 2000000
-
-    """
+  readings = steady_readings(2)
   markers = """
     ulse 0
     1 0 pulse 1
@@ -336,18 +329,7 @@ test "a log that's joined in mid line gives the clean log's output" with scenari
 }
 
 test "a damaged line casts doubt on just the activities that any boot has named" with scenarios {
-  readings = """
-    pulse 1 0
-    0 1000000 10
-    pulse 2 1000000
-    1000000 2000000 10
-    pulse 3 2000000
-    2000000 3000000 10
-    pulse 4 3000000
-    3000000 4000000 10
-    pulse 5 4000000
-
-    """
+  readings = steady_readings(4)
   markers = """
     1 0 pulse 1
     1 200000 begin radio
@@ -372,20 +354,7 @@ test "a damaged line casts doubt on just the activities that any boot has named"
 }
 
 test "what the radio paid for a run whose end was lost becomes unknown" with scenarios {
-  readings = """
-    pulse 1 0
-    0 1000000 10
-    pulse 2 1000000
-    1000000 2000000 10
-    pulse 3 2000000
-    2000000 3000000 10
-    pulse 4 3000000
-    3000000 4000000 10
-    pulse 5 4000000
-    4000000 5000000 10
-    pulse 6 5000000
-
-    """
+  readings = steady_readings(5)
   markers = """
     1 0 pulse 1
     1 500000 begin radio
@@ -413,18 +382,7 @@ test "what the radio paid for a run whose end was lost becomes unknown" with sce
 
 test "a page turn's lost end leaves earlier turns, and its own refresh, as they were"
     with scenarios {
-  readings = """
-    pulse 1 0
-    0 1000000 10
-    pulse 2 1000000
-    1000000 2000000 10
-    pulse 3 2000000
-    2000000 3000000 10
-    pulse 4 3000000
-    3000000 4000000 10
-    pulse 5 4000000
-
-    """
+  readings = steady_readings(4)
   markers = """
     1 0 pulse 1
     1 100000 begin turn
@@ -452,20 +410,7 @@ test "a page turn's lost end leaves earlier turns, and its own refresh, as they 
 }
 
 test "no charge moves if there's a damaged line between two begins" with scenarios {
-  readings = """
-    pulse 1 0
-    0 1000000 10
-    pulse 2 1000000
-    1000000 2000000 10
-    pulse 3 2000000
-    2000000 3000000 10
-    pulse 4 3000000
-    3000000 4000000 10
-    pulse 5 4000000
-    4000000 5000000 10
-    pulse 6 5000000
-
-    """
+  readings = steady_readings(5)
   markers = """
     1 0 pulse 1
     1 500000 begin radio
@@ -844,7 +789,7 @@ test "a page turn is judged against its own kind, once that has ten" with scenar
 
 const example_with_kinds: Str = embed "../example/markers-with-kinds.txt"
 
-test "the example with kinds" with scenarios {
+test "README.md's example with kinds prints a line for each kind" with scenarios {
   stdout = """
     average at_us=1100000 activity=turn count=3 left_out=0 mean_pc=20033333333
     kind at_us=1100000 activity=turn kind=flash count=1 left_out=0 share_pc=4000000000 mean_pc=52000000000 min_pc=52000000000 max_pc=52000000000 recent_pc=52000000000 mean_us=500000
@@ -1378,7 +1323,7 @@ test "an old end and begin that come again put the radio in doubt" with scenario
   expect replay(readings, log_before_resend + markers) == CommandResult { stdout }
 }
 
-test "so does a resend with its pulses, until the radio's next marker" with scenarios {
+test "a resend with its pulses puts the radio in doubt until its next marker" with scenarios {
   readings = steady_readings(24, 1000).replace("pulse 18 17000000\n", "")
   markers = """
     1 0 pulse 1

@@ -578,7 +578,7 @@ fn long_run(seed: u64) -> List<Tick> {
   })
 }
 
-test "the same holds over a long run with few faults, and its costly turns are the true ones" (
+test "a long run with few faults has the true shares, averages and costly turns" (
   seed: u64,
   lateness: u8,
 ) {
@@ -588,7 +588,10 @@ test "the same holds over a long run with few faults, and its costly turns are t
   expect_nobody_overcharged(ticks, lateness)
 }
 
-test "the same holds with damaged lines on either side of each restart" (seed: u64, lateness: u8) {
+test "shares and averages are the true ones with damaged lines on either side of each restart" (
+  seed: u64,
+  lateness: u8,
+) {
   var ticks = copy long_run(seed)[..200]
   for i in 20..ticks.size - 1 by 21 {
     ticks[i - 1].fault = :damaged_toggle
@@ -627,7 +630,7 @@ fn without_percentiles(line: Str) -> Text {
   words.join(" ")
 }
 
-test "the option only adds percentiles, to every report" (seed: u64, lateness: u8) {
+test "--percentiles only adds its three fields, to every report" (seed: u64, lateness: u8) {
   ticks = steadied(long_run(seed)[..300])
   delay = Int(lateness) % 25
   plain = run_worker(ticks, delay, 40, wants_percentiles: false).reports

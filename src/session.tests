@@ -382,7 +382,7 @@ test "a garbled time doesn't excuse a damaged line or a resent marker" {
   expect status.shares.radio == 900 and status.trackers[2].is_in_doubt
 }
 
-test "nor does a clock that's set back, or a pulse whose time is garbled" {
+test "a resent marker stays in doubt though the clock is set back, or a pulse's time is garbled" {
   story = tell(with_rests(with_rests([:toggle(:radio), :toggle(:radio)])))
   (resent_at, from, length) = (each(5..12), each(5..12), each(1, 99))
   var log = copy story.log
