@@ -3,10 +3,11 @@ import sim
 import unix
 import server/scenarios { CommandResult, run_command, start_command }
 
-const example_readings: Str = embed "../example/readings.txt"
-const example_markers: Str = embed "../example/markers.txt"
+pub const example_readings: Str = embed "../example/readings.txt"
+pub const example_markers: Str = embed "../example/markers.txt"
+const example_with_kinds: Str = embed "../example/markers-with-kinds.txt"
 
-const example_output = """
+pub const example_output = """
   average at_us=1100000 activity=turn count=1 left_out=0 mean_pc=52000000000
   average at_us=1100000 activity=refresh count=1 left_out=0 mean_pc=48000000000
   average at_us=1100000 activity=radio count=1 left_out=0 mean_pc=9000000000
@@ -15,7 +16,14 @@ const example_output = """
 
   """
 
-fn with_example(scene: fn()) {
+pub const not_a_marker =
+  "expected BOOT TIME and then pulse NUMBER, begin ACTIVITY [KIND] or end ACTIVITY"
+
+pub fn with_files(files: [(Str, [u8])], scene: fn()) {
+  scenarios.run(main, autostart: false, files: files, scene)
+}
+
+pub fn with_example(scene: fn()) {
   files: [(Str, [u8])] = [
     ("readings", example_readings),
     ("markers", example_markers),
@@ -23,7 +31,31 @@ fn with_example(scene: fn()) {
     ("/dev/bench", example_readings),  // A device isn't a recording, so it makes a run live.
     ("/dev/reader", example_markers),
   ]
-  scenarios.run(main, autostart: false, files: files, scene)
+  with_files(files, scene)
+}
+
+// Runs the command on two files with these contents.
+pub fn replay(readings: Str, markers: Str, options: Str = "") -> CommandResult {
+  files: [(Str, [u8])] = [("readings", readings), ("markers", markers)]
+  var result = CommandResult {}
+  with_files(files, () => { result = run_command("readings markers {options}") })
+
+  result
+}
+
+pub fn one_warning(message: Str) -> Text {
+  "page-energy: {message}\npage-energy: damaged lines skipped: 1\n"
+}
+
+// Readings of one second each at a steady current, with a pulse before and after each.
+pub fn steady_readings(seconds: Int, current: Int = 10) -> Text {
+  var readings = "pulse 1 0\n"
+  for second in 1..=seconds {
+    end = second * 1_000_000
+    readings.add("{end - 1_000_000} {end} {current}\npulse {second + 1} {end}\n")
+  }
+
+  readings
 }
 
 test "README.md's example prints the same from files or standard input" with scenarios {
@@ -32,6 +64,21 @@ test "README.md's example prints the same from files or standard input" with sce
   with_example(() => {
     expect run_command(arguments, input: input) == CommandResult { stdout: example_output }
   })
+}
+
+test "README.md's example with kinds prints a line for each kind" with scenarios {
+  stdout = """
+    average at_us=1100000 activity=turn count=3 left_out=0 mean_pc=20033333333
+    kind at_us=1100000 activity=turn kind=flash count=1 left_out=0 share_pc=4000000000 mean_pc=52000000000 min_pc=52000000000 max_pc=52000000000 recent_pc=52000000000 mean_us=500000
+    kind at_us=1100000 activity=turn kind=text count=2 left_out=0 share_pc=8100000000 mean_pc=4050000000 min_pc=3600000000 max_pc=4500000000 recent_pc=4050000000 mean_us=45000
+    average at_us=1100000 activity=refresh count=1 left_out=0 mean_pc=48000000000
+    kind at_us=1100000 activity=refresh kind=full count=1 left_out=0 share_pc=48000000000 mean_pc=48000000000 min_pc=48000000000 max_pc=48000000000 recent_pc=48000000000 mean_us=400000
+    average at_us=1100000 activity=radio count=0 left_out=0
+    health at_us=1100000 missing_us=0 merged_readings=0 restarts=0 unmatched_pulses=0 rejected_windows=0
+    final at_us=1100000 measured_pc=61500000000 turn_pc=12100000000 refresh_pc=48000000000 radio_pc=0 idle_pc=1300000000 unknown_pc=100000000 waiting_pc=0
+
+    """
+  expect replay(example_readings, example_with_kinds) == CommandResult { stdout }
 }
 
 test "the order in which the tasks run doesn't matter" with scenarios {
@@ -201,7 +248,7 @@ test "each live reading gets its whole wait and no more, whatever the order of t
 test "--max-drift decides which windows are used" with scenarios {
   (option, idle) = each(("", "0"), (" --max-drift 3", "1000"))
   files: [(Str, [u8])] = [("readings", "pulse 1 0\n0 1000 1\npulse 2 1000\n")]
-  scenarios.run(main, autostart: false, files: files, () => {
+  with_files(files, () => {
     result = run_command("readings -{option}", input: "1 0 pulse 1\n1 1030 pulse 2\n")
     expect result.stdout.contains(" idle_pc={idle} ")
   })
@@ -212,7 +259,7 @@ test "--costly decides which page turns are reported" with scenarios {
   var markers = "1 0 pulse 1\n"
   for at in 0..=10 { markers.add("1 {at} begin turn\n1 {at + 1} end turn\n") }
   files: [(Str, [u8])] = [("readings", "pulse 1 0\n0 10 100\n10 11 120\npulse 2 11\n")]
-  scenarios.run(main, autostart: false, files: files, () => {
+  with_files(files, () => {
     result = run_command("readings -{option}", input: markers + "1 11 pulse 2\n")
     expect result.exit_code == 0 and result.stdout.count("costly ") == count
   })
@@ -227,7 +274,7 @@ test "a burst doesn't wait for markers that have yet to be written" with scenari
 
   pulses = List.filled_by(31, s => "1 {s}000000 pulse {s}\n")
   files: [(Str, [u8])] = [("/dev/bench", readings)]
-  scenarios.run(main, autostart: false, files: files, () => {
+  with_files(files, () => {
     process = start_command("/dev/bench -")
     process.type_text(pulses[..6].join(""))
     expect process.wait_for_exit(delay) is none
@@ -262,7 +309,7 @@ test "a live run uses every marker that came first, however the bench's lines ar
   }
 
   files: [(Str, [u8])] = [("/dev/reader", markers)]
-  scenarios.run(main, autostart: false, files: files, () => {
+  with_files(files, () => {
     process = start_command("- /dev/reader")
     process.type_text("pulse 0 0\n")
     for i, piece in pieces {
@@ -285,23 +332,6 @@ test "--buffer decides when readings are coarsened" with scenarios {
     expect result.stdout.contains(" merged_readings={merged} ")
   })
 }
-
-fn replay(readings: Str, markers: Str, options: Str = "") -> CommandResult {
-  files: [(Str, [u8])] = [("readings", readings), ("markers", markers)]
-  var result = CommandResult {}
-  scenarios.run(main, autostart: false, files: files, () => {
-    result = run_command("readings markers {options}")
-  })
-
-  result
-}
-
-fn one_warning(message: Str) -> Text {
-  "page-energy: {message}\npage-energy: damaged lines skipped: 1\n"
-}
-
-const not_a_marker =
-  "expected BOOT TIME and then pulse NUMBER, begin ACTIVITY [KIND] or end ACTIVITY"
 
 test "a log that's joined in mid line gives the clean log's output" with scenarios {
   readings = steady_readings(2)
@@ -487,17 +517,6 @@ test "a reading may last exactly 60 seconds, and a gap longer" with scenarios {
   stderr = one_warning("readings line 2: a reading must not be longer than 60 seconds")
   expect replay(readings, markers, "--report-every 10m")
     == CommandResult { exit_code: 1, stdout, stderr }
-}
-
-// Readings of one second each at a steady current, with a pulse before and after each.
-fn steady_readings(seconds: Int, current: Int = 10) -> Text {
-  var readings = "pulse 1 0\n"
-  for second in 1..=seconds {
-    end = second * 1_000_000
-    readings.add("{end - 1_000_000} {end} {current}\npulse {second + 1} {end}\n")
-  }
-
-  readings
 }
 
 test "each kind has a line after its activity's average" with scenarios {
@@ -785,23 +804,6 @@ test "a page turn is judged against its own kind, once that has ten" with scenar
 
     """
   expect replay(steady_readings(4), markers) == CommandResult { stdout }
-}
-
-const example_with_kinds: Str = embed "../example/markers-with-kinds.txt"
-
-test "README.md's example with kinds prints a line for each kind" with scenarios {
-  stdout = """
-    average at_us=1100000 activity=turn count=3 left_out=0 mean_pc=20033333333
-    kind at_us=1100000 activity=turn kind=flash count=1 left_out=0 share_pc=4000000000 mean_pc=52000000000 min_pc=52000000000 max_pc=52000000000 recent_pc=52000000000 mean_us=500000
-    kind at_us=1100000 activity=turn kind=text count=2 left_out=0 share_pc=8100000000 mean_pc=4050000000 min_pc=3600000000 max_pc=4500000000 recent_pc=4050000000 mean_us=45000
-    average at_us=1100000 activity=refresh count=1 left_out=0 mean_pc=48000000000
-    kind at_us=1100000 activity=refresh kind=full count=1 left_out=0 share_pc=48000000000 mean_pc=48000000000 min_pc=48000000000 max_pc=48000000000 recent_pc=48000000000 mean_us=400000
-    average at_us=1100000 activity=radio count=0 left_out=0
-    health at_us=1100000 missing_us=0 merged_readings=0 restarts=0 unmatched_pulses=0 rejected_windows=0
-    final at_us=1100000 measured_pc=61500000000 turn_pc=12100000000 refresh_pc=48000000000 radio_pc=0 idle_pc=1300000000 unknown_pc=100000000 waiting_pc=0
-
-    """
-  expect replay(example_readings, example_with_kinds) == CommandResult { stdout }
 }
 
 test "--percentiles is in the help, and takes no value" with scenarios {
@@ -1125,7 +1127,7 @@ test "one garbled pulse loses almost nothing, though the markers are an hour lat
   readings = steady_readings(3600, 1000).replace(sound, garbled)
   left_out = if markers.contains(sound) { 2 } else { 0 }
   files: [(Str, [u8])] = [("/dev/bench", readings)]
-  scenarios.run(main, autostart: false, files: files, () => {
+  with_files(files, () => {
     process = start_command("/dev/bench - --wait 2h --report-every 2h")
     expect process.wait_for_exit(1s) is none
     process.type_text(markers.replace(sound, garbled))
@@ -1213,7 +1215,7 @@ fn run_early_or_late(readings: Str, markers: Str, is_late: Bool) -> CommandResul
   if not is_late { return replay(readings, markers, options) }
   files: [(Str, [u8])] = [("/dev/bench", readings)]
   var result = CommandResult {}
-  scenarios.run(main, autostart: false, files: files, () => {
+  with_files(files, () => {
     process = start_command("/dev/bench - {options}")
     expect process.wait_for_exit(1m) is none
     process.type_text(markers)
