@@ -1,5 +1,6 @@
-// These tests run the real main on a simulated machine.
-import sim
+// These tests run the real main on a simulated machine. This file has the examples, the command
+// line and the ways that a run ends. end_to_end/ has a file for each other group of rules, and
+// shares the helpers here.
 import unix
 import server/scenarios { CommandResult, run_command, start_command }
 
@@ -94,17 +95,6 @@ test "with no markers, all is unknown, and with no readings, all is zero" with s
   })
 }
 
-test "a damaged line is named and skipped" with scenarios {
-  with_example(() => {
-    expect run_command("- markers", input: "1 1 5\n" + example_readings) == CommandResult {
-      exit_code: 1,
-      stdout: example_output,
-      stderr: "page-energy: readings line 1: a reading must end after it starts\n"
-        + "page-energy: damaged lines skipped: 1\n",
-    }
-  })
-}
-
 test "a wrong command line or a missing file ends with 2" with scenarios {
   (arguments, message) = each(
     ("- -", "only one input can be -"),
@@ -128,94 +118,6 @@ test "lost output ends the worker with 3, even though its input is still open" w
   })
 }
 
-test "a replay waits for slow markers, but only so long" with scenarios {
-  (delay, unknown) = each((9s, "100000000"), (11s, "61500000000"))
-  with_example(() => {
-    process = start_command("readings -")
-    if process.wait_for_exit(delay) is none {
-      process.type_text(example_markers)
-      process.close_input()
-    }
-
-    expect process.wait_for_exit(1s) == 0 and process.stdout().contains(" unknown_pc={unknown} ")
-  })
-}
-
-test "a replay gives up on a device that only writes comments" with scenarios {
-  with_example(() => {
-    process = start_command("readings - --wait 5s")
-    for _ in 0..4 {
-      process.type_text("# still here\n")
-      expect process.wait_for_exit(1s) is none
-    }
-
-    expect process.wait_for_exit(1500ms) == 0
-    expect process.stdout().ends_with(" idle_pc=0 unknown_pc=61500000000 waiting_pc=0\n")
-  })
-}
-
-table Chatter     | written: Str {
-  silence         | ""
-  blank           | "\n"
-  comment         | "# still here\n"
-  unfinished_line | " "
-  marker          | "1 0 pulse 0\n"
-}
-
-test "a replay goes on one wait after the last marker, whatever else the device writes" (
-  seconds: List<Chatter>,
-) with scenarios {
-  with_example(() => {
-    process = start_command("readings - --wait 3500ms")
-    var since_marker = 0s
-    for chatter in seconds + List.filled(4, Chatter.silence) {
-      process.type_text(chatter.written)
-      since_marker = if chatter is :marker { 1s } else { since_marker + 1s }
-      if since_marker > 3500ms { break }
-      expect process.wait_for_exit(1s) is none
-    }
-
-    expect process.wait_for_exit(1s) == 0
-  })
-}
-
-test "a live run takes markers that are late, but within the wait" with scenarios {
-  with_example(() => {
-    process = start_command("/dev/bench -")
-    expect process.wait_for_exit(9s) is none
-    process.type_text(example_markers)
-    expect process.wait_for_exit(100ms) == 0 and process.stdout() == example_output
-  })
-}
-
-test "a live run gives up on a device that only chatters" with scenarios {
-  with_example(() => {
-    process = start_command("/dev/bench - --wait 5s")
-    for second in 0..4 {
-      process.type_text("1 {second} pulse 0\n")
-      expect process.wait_for_exit(1s) is none
-    }
-
-    expect process.wait_for_exit(1500ms) == 0
-    expect process.stdout().ends_with(" idle_pc=0 unknown_pc=61500000000 waiting_pc=0\n")
-  })
-}
-
-test "when a live bench goes silent, its last readings stop waiting, and the run goes on"
-    with scenarios {
-  with_example(() => {
-    process = start_command("- /dev/reader")
-    process.type_text(example_readings)
-    expect process.wait_for_exit(9s) is none and process.stdout() == ""
-    expect process.wait_for_exit(2s) is none
-    expect process.stdout() == example_output.replace("final", "totals")
-    process.type_text("1100000 1100001 7\n")
-    process.close_input()
-    expect process.wait_for_exit(1s) == 0
-    expect process.stdout().ends_with(" unknown_pc=100000007 waiting_pc=0\n")
-  })
-}
-
 test "a signal closes the books, without the line that was being written" with scenarios {
   (signal, exit_code) = each((unix.SignalKind.int, 130), (unix.SignalKind.term, 143))
   arguments = each("- /dev/reader", "- markers")
@@ -227,22 +129,6 @@ test "a signal closes the books, without the line that was being written" with s
     expect process.wait_for_exit(1s) == exit_code
     expect process.stdout() == example_output and process.stderr() == ""
   })
-}
-
-test "each live reading gets its whole wait and no more, whatever the order of the tasks"
-    with scenarios {
-  with_example(() => simulate(only: [], () => {
-    sim.set_max_delay(1ms)  // The usual delays would hide a wait that's 100 ms off.
-    process = start_command("- /dev/reader --wait 5s")
-    process.type_text("0 10 1\n")
-    expect process.wait_for_exit(3s) is none
-    process.type_text("10 20 100\n")
-    expect process.wait_for_exit(4900ms) is none and process.stdout() == ""
-    expect process.wait_for_exit(200ms) is none
-    expect process.stdout().ends_with(" unknown_pc=1010 waiting_pc=0\n")
-    process.close_input()
-    expect process.wait_for_exit(1s) == 0
-  }))
 }
 
 test "--max-drift decides which windows are used" with scenarios {
@@ -262,74 +148,6 @@ test "--costly decides which page turns are reported" with scenarios {
   with_files(files, () => {
     result = run_command("readings -{option}", input: markers + "1 11 pulse 2\n")
     expect result.exit_code == 0 and result.stdout.count("costly ") == count
-  })
-}
-
-test "a burst doesn't wait for markers that have yet to be written" with scenarios {
-  delay = each(50ms, 200ms)
-  var readings = "#\n".repeat(20_000)  // These let the device's first lines get ahead.
-  for s in 0..=30 {
-    readings.add("pulse {s} {s}000000\n{s}000000 {s + 1}000000 1\n")
-  }
-
-  pulses = List.filled_by(31, s => "1 {s}000000 pulse {s}\n")
-  files: [(Str, [u8])] = [("/dev/bench", readings)]
-  with_files(files, () => {
-    process = start_command("/dev/bench -")
-    process.type_text(pulses[..6].join(""))
-    expect process.wait_for_exit(delay) is none
-    process.type_text(pulses[6..].join(""))
-    expect process.wait_for_exit(1s) == 0
-    expect process.stdout().ends_with(" unknown_pc=17000000 waiting_pc=0\n")
-  })
-}
-
-// Some seconds of the bench's lines, which come all at once after a pause.
-data Burst { pause_s: u8, seconds: u8, turns_per_second: u8 }
-
-test "a live run uses every marker that came first, however the bench's lines are bunched" (
-  bursts: [Burst; 3],
-) with scenarios {
-  sim.set_max_delay(0ms)  // A read that's slow to return looks just like a silent device.
-  var pieces = List<Text>(), markers = "1 0 pulse 0\n", now = 0, turns = 0
-  for burst in bursts {
-    var piece = ""
-    for _ in 0..burst.seconds {
-      for i in 0..Int(burst.turns_per_second) % 8 {
-        markers.add("1 {now + i} begin turn\n1 {now + i + 1} end turn\n")
-        turns += 1
-      }
-
-      now += 1_000_000
-      piece.add("{now - 1_000_000} {now} 1\npulse {now} {now}\n")
-      markers.add("1 {now} pulse {now}\n")
-    }
-
-    pieces.push(piece)
-  }
-
-  files: [(Str, [u8])] = [("/dev/reader", markers)]
-  with_files(files, () => {
-    process = start_command("- /dev/reader")
-    process.type_text("pulse 0 0\n")
-    for i, piece in pieces {
-      expect process.wait_for_exit(1ms + 1s * bursts[i].pause_s) is none
-      process.type_text(piece)
-    }
-
-    process.close_input()
-    expect process.wait_for_exit(1s) == 0
-    expect process.stdout().contains("at_us={now} activity=turn count={turns} left_out=0")
-    expect process.stdout().ends_with(" idle_pc={now - turns} unknown_pc=0 waiting_pc=0\n")
-  })
-}
-
-test "--buffer decides when readings are coarsened" with scenarios {
-  (capacity, merged) = each((9, 0), (8, 6))
-  readings = List.filled_by(9, at => "{at} {at + 1} 1\n").join("")
-  with_example(() => {
-    result = run_command("- empty --buffer {capacity}", input: readings)
-    expect result.stdout.contains(" merged_readings={merged} ")
   })
 }
 
@@ -464,59 +282,6 @@ test "no charge moves if there's a damaged line between two begins" with scenari
     """
   stderr = one_warning("markers line 4: an activity must be turn, refresh or radio")
   expect replay(readings, markers) == CommandResult { exit_code: 1, stdout, stderr }
-}
-
-test "a reading whose end is garbled is missing, and the later ones count" with scenarios {
-  readings = """
-    pulse 1 0
-    0 1000000 10
-    pulse 2 1000000
-    1000000 2000000000 10
-    pulse 3 2000000
-    2000000 3000000 10
-    pulse 4 3000000
-
-    """
-  markers = """
-    1 0 pulse 1
-    1 1000000 pulse 2
-    1 2000000 pulse 3
-    1 2200000 begin turn
-    1 2600000 end turn
-    1 3000000 pulse 4
-
-    """
-  stdout = """
-    average at_us=3000000 activity=turn count=1 left_out=0 mean_pc=4000000
-    average at_us=3000000 activity=refresh count=0 left_out=0
-    average at_us=3000000 activity=radio count=0 left_out=0
-    health at_us=3000000 missing_us=1000000 merged_readings=0 restarts=0 unmatched_pulses=0 rejected_windows=0
-    final at_us=3000000 measured_pc=20000000 turn_pc=4000000 refresh_pc=0 radio_pc=0 idle_pc=16000000 unknown_pc=0 waiting_pc=0
-
-    """
-  stderr = one_warning("readings line 4: a reading must not be longer than 60 seconds")
-  expect replay(readings, markers) == CommandResult { exit_code: 1, stdout, stderr }
-}
-
-test "a reading may last exactly 60 seconds, and a gap longer" with scenarios {
-  readings = """
-    0 60000000 1
-    60000000 120000001 5
-    120000001 121000001 2
-
-    """
-  markers = ""
-  stdout = """
-    average at_us=121000001 activity=turn count=0 left_out=0
-    average at_us=121000001 activity=refresh count=0 left_out=0
-    average at_us=121000001 activity=radio count=0 left_out=0
-    health at_us=121000001 missing_us=60000001 merged_readings=0 restarts=0 unmatched_pulses=0 rejected_windows=0
-    final at_us=121000001 measured_pc=62000000 turn_pc=0 refresh_pc=0 radio_pc=0 idle_pc=0 unknown_pc=62000000 waiting_pc=0
-
-    """
-  stderr = one_warning("readings line 2: a reading must not be longer than 60 seconds")
-  expect replay(readings, markers, "--report-every 10m")
-    == CommandResult { exit_code: 1, stdout, stderr }
 }
 
 test "each kind has a line after its activity's average" with scenarios {
@@ -1025,91 +790,6 @@ test "a boot banner leaves no doubt after the restart, and later damage does" wi
 
     """
   expect replay(readings, markers) == CommandResult { exit_code: 1, stdout, stderr }
-}
-
-test "after the bench's clock steps back, no turn is averaged with older charge" with scenarios {
-  var readings = ""
-  for tenth in 0..=50 {
-    at = (if tenth < 29 { tenth } else { tenth - 7 }) * 100_000
-    current = if tenth is 24..=27 { 100_000 } else { 1000 }
-    if tenth % 10 == 0 { readings.add("pulse {tenth / 10 + 1} {at}\n") }
-    if tenth < 50 { readings.add("{at} {at + 100_000} {current}\n") }
-  }
-
-  markers = """
-    1 0 pulse 1
-    1 100000 begin turn
-    1 300000 end turn
-    1 1000000 pulse 2
-    1 1100000 begin turn
-    1 1300000 end turn
-    1 2000000 pulse 3
-    1 2100000 begin turn
-    1 2300000 end turn
-    1 2400000 begin radio
-    1 2800000 end radio
-    1 3000000 pulse 4
-    1 3100000 begin turn
-    1 3300000 end turn
-    1 4000000 pulse 5
-    1 4100000 begin turn
-    1 4300000 end turn
-    1 5000000 pulse 6
-
-    """
-  stdout = """
-    average at_us=4300000 activity=turn count=3 left_out=2 mean_pc=200000000 p50_pc=200000000 p95_pc=200000000 p99_pc=200000000
-    average at_us=4300000 activity=refresh count=0 left_out=0
-    average at_us=4300000 activity=radio count=0 left_out=1
-    health at_us=4300000 missing_us=0 merged_readings=0 restarts=0 unmatched_pulses=0 rejected_windows=1
-    final at_us=4300000 measured_pc=43900000000 turn_pc=600000000 refresh_pc=0 radio_pc=0 idle_pc=2900000000 unknown_pc=40400000000 waiting_pc=0
-
-    """
-  result = replay(readings, markers, "--percentiles")
-  expect result.exit_code == 1 and result.stdout == stdout
-}
-
-test "a refused reading spoils nothing that's assigned, and nor does an exact repeat"
-    with scenarios {
-  readings = """
-    pulse 1 0
-    0 500000 1000
-    0 500000 1000
-    500000 1000000 1000
-    pulse 2 1000000
-    1000000 1500000 3000
-    1400000 1500000 7000
-    1500000 2000000 1000
-    pulse 3 2000000
-    1500000 1900000 7000
-    2000000 3000000 2000
-    pulse 4 3000000
-
-    """
-  markers = """
-    1 0 pulse 1
-    1 100000 begin turn
-    1 300000 end turn
-    1 1000000 pulse 2
-    1 1100000 begin turn
-    1 1300000 end turn
-    1 2000000 pulse 3
-    1 2100000 begin turn
-    1 2300000 end turn
-    1 3000000 pulse 4
-
-    """
-  stdout = """
-    average at_us=3000000 activity=turn count=2 left_out=1 mean_pc=300000000
-    average at_us=3000000 activity=refresh count=0 left_out=0
-    average at_us=3000000 activity=radio count=0 left_out=0
-    health at_us=3000000 missing_us=0 merged_readings=0 restarts=0 unmatched_pulses=0 rejected_windows=0
-    final at_us=3000000 measured_pc=5000000000 turn_pc=600000000 refresh_pc=0 radio_pc=0 idle_pc=2900000000 unknown_pc=1500000000 waiting_pc=0
-
-    """
-  result = replay(readings, markers)
-  expect result.exit_code == 1 and result.stdout == stdout
-  expect result.stderr.ends_with("damaged lines skipped: 3\n")
 }
 
 test "one garbled pulse loses almost nothing, though the markers are an hour late" with scenarios {
