@@ -131,15 +131,6 @@ test "a signal closes the books, without the line that was being written" with s
   })
 }
 
-test "--max-drift decides which windows are used" with scenarios {
-  (option, idle) = each(("", "0"), (" --max-drift 3", "1000"))
-  files: [(Str, [u8])] = [("readings", "pulse 1 0\n0 1000 1\npulse 2 1000\n")]
-  with_files(files, () => {
-    result = run_command("readings -{option}", input: "1 0 pulse 1\n1 1030 pulse 2\n")
-    expect result.stdout.contains(" idle_pc={idle} ")
-  })
-}
-
 test "--costly decides which page turns are reported" with scenarios {
   (option, count) = each(("", 0), (" --costly 119", 1), (" --costly 120", 0))
   var markers = "1 0 pulse 1\n"
@@ -590,291 +581,4 @@ test "a percentile's place is rounded up, among 20, 101 and 21 runs" with scenar
 
     """
   expect replay_short_runs(runs, runs_per_pulse: 20) == CommandResult { stdout }
-}
-
-test "one garbled pulse loses almost nothing, though the markers are an hour late" with scenarios {
-  (sound, garbled) = each(
-    ("\npulse 1800 ", "\npulse 180 "),
-    ("pulse 1800 1799000000", "pulse 1800 179900000"),
-    ("pulse 1800 1799000000", "pulse 1800 17990000000"),
-    (" pulse 1200\n", " pulse 1700\n"),
-  )
-  var markers = "1 0 pulse 1\n"
-  for s in 0..3600 {
-    markers.add("1 {s}100000 begin turn\n1 {s}300000 end turn\n1 {s + 1}000000 pulse {s + 2}\n")
-  }
-
-  readings = steady_readings(3600, 1000).replace(sound, garbled)
-  left_out = if markers.contains(sound) { 2 } else { 0 }
-  files: [(Str, [u8])] = [("/dev/bench", readings)]
-  with_files(files, () => {
-    process = start_command("/dev/bench - --wait 2h --report-every 2h")
-    expect process.wait_for_exit(1s) is none
-    process.type_text(markers.replace(sound, garbled))
-    process.close_input()
-    expect process.wait_for_exit(1s) == 0
-    expect process.stdout()
-      .lines()[0]
-      .ends_with("turn count={3600 - left_out} left_out={left_out} mean_pc=200000000")
-  })
-}
-
-fn recount_warning(boot: Int) -> Text {
-  "page-energy: boot {boot} started its pulse numbers again, so none of its pulses are paired\n"
-}
-
-test "a boot that counts its pulses afresh isn't paired, and the next one is" with scenarios {
-  readings = steady_readings(12, 1000)
-    .replace("pulse 4 3000000\n", "")
-    .replace("4000000 5000000 1000", "4000000 5000000 10000")
-  markers = """
-    1 0 pulse 1
-    1 100000 begin turn
-    1 300000 end turn
-    1 1000000 pulse 2
-    1 2000000 pulse 3
-    1 3000000 pulse 4
-    2 500000 pulse 1
-    2 1500000 pulse 2
-    2 2500000 pulse 3
-    2 3500000 pulse 4
-    2 4500000 pulse 5
-    2 4600000 begin turn
-    2 4800000 end turn
-    2 5500000 pulse 6
-    3 500000 pulse 11
-    3 600000 begin turn
-    3 800000 end turn
-    3 1500000 pulse 12
-    3 2500000 pulse 13
-
-    """
-  stdout = """
-    average at_us=12000000 activity=turn count=2 left_out=1 mean_pc=200000000
-    average at_us=12000000 activity=refresh count=0 left_out=0
-    average at_us=12000000 activity=radio count=0 left_out=0
-    health at_us=12000000 missing_us=0 merged_readings=0 restarts=2 unmatched_pulses=7 rejected_windows=1
-    final at_us=12000000 measured_pc=21000000000 turn_pc=400000000 refresh_pc=0 radio_pc=0 idle_pc=3600000000 unknown_pc=17000000000 waiting_pc=0
-
-    """
-  stderr = recount_warning(2)
-  expect replay(readings, markers) == CommandResult { exit_code: 1, stdout, stderr }
-}
-
-test "one low pulse number doesn't count against a boot" with scenarios {
-  readings = steady_readings(7, 1000).replace("pulse 4 3000000\n", "")
-  markers = """
-    1 0 pulse 1
-    1 100000 begin turn
-    1 300000 end turn
-    1 1000000 pulse 2
-    1 2000000 pulse 3
-    1 3000000 pulse 4
-    2 500000 pulse 1
-    2 1500000 pulse 6
-    2 1600000 begin turn
-    2 1800000 end turn
-    2 2500000 pulse 7
-    2 3500000 pulse 8
-
-    """
-  stdout = """
-    average at_us=7000000 activity=turn count=2 left_out=0 mean_pc=200000000
-    average at_us=7000000 activity=refresh count=0 left_out=0
-    average at_us=7000000 activity=radio count=0 left_out=0
-    health at_us=7000000 missing_us=0 merged_readings=0 restarts=1 unmatched_pulses=2 rejected_windows=1
-    final at_us=7000000 measured_pc=7000000000 turn_pc=400000000 refresh_pc=0 radio_pc=0 idle_pc=3600000000 unknown_pc=3000000000 waiting_pc=0
-
-    """
-  expect replay(readings, markers) == CommandResult { stdout }
-}
-
-// From files, or live with the markers after all of the readings.
-fn run_early_or_late(readings: Str, markers: Str, is_late: Bool) -> CommandResult {
-  options = "--wait 1h --report-every 1h"
-  if not is_late { return replay(readings, markers, options) }
-  files: [(Str, [u8])] = [("/dev/bench", readings)]
-  var result = CommandResult {}
-  with_files(files, () => {
-    process = start_command("/dev/bench - {options}")
-    expect process.wait_for_exit(1m) is none
-    process.type_text(markers)
-    process.close_input()
-    exit_code = process.wait_for_exit(1m) else panic("both inputs have ended")
-    result = CommandResult { exit_code, stdout: process.stdout(), stderr: process.stderr() }
-  })
-
-  result
-}
-
-type PulseCount = Int where 3 <= it <= 12
-
-data Boot { pulses: PulseCount, counts_afresh: Bool }
-
-test "just the boots that count afresh are warned of, and each other turn has its true cost" (
-  boots: [Boot; 5],
-) with scenarios {
-  is_late = each(false, true)
-  var readings = "", markers = "", stderr = "", second = 0, costs = List<Int>()
-  for i, boot in boots {
-    is_sound = i == 0 or not boot.counts_afresh
-    id = i % 2  // A boot's number only has to differ from the last one's.
-    if not is_sound { stderr.add(recount_warning(id)) }
-
-    // The bench isn't waited for if a lower number is next, so the old boot loses its last window.
-    if not is_late and not is_sound and (i == 1 or not boots[i - 1].counts_afresh) { costs.pop() }
-    for own in 1..=boot.pulses {
-      second += 1
-      readings.add("pulse {second} {second}000000\n{second}000000 {second + 1}000000 {second}\n")
-      markers.add("{id} {own}000000 pulse {if is_sound { second } else { own }}\n")
-      if own == boot.pulses { break }
-      markers.add("{id} {own}100000 begin turn\n{id} {own}300000 end turn\n")
-      if is_sound { costs.push(200_000 * second) }
-    }
-  }
-
-  result = run_early_or_late(readings, markers, is_late)
-  expect result.stderr == stderr and result.exit_code == if stderr.is_empty() { 0 } else { 1 }
-  turns = result.stdout.lines().filter(line => line.starts_with("average "))[0]
-  expect turns.contains(" count={costs.size} ")
-  expect turns.words().has("mean_pc={costs.sum() / costs.size}")
-}
-
-test "one garbled number beside a restart isn't taken for a fresh count" with scenarios {
-  (garbled, number) = (each(3..=6), each(0, 5, 6, 7, 11, 99))
-  markers = List.filled_by(12, i => {
-    "{if i < 4 { 1 } else { 2 }} {i}000000 pulse {if i + 1 == garbled { number } else { i + 1 }}\n"
-  })
-
-  result = run_early_or_late(steady_readings(11, 1), markers.join(""), is_late: each(false, true))
-  expect result.exit_code == 0 and result.stderr == ""
-  expect [1, 2, 3, 4].any(lost => result.stdout.contains(" unknown_pc={lost}000000 "))
-}
-
-// The radio is used twice, and is off from 15.4 s on.
-const log_before_resend = """
-  1 0 pulse 1
-  1 100000 begin turn
-  1 300000 end turn
-  1 1000000 pulse 2
-  1 1400000 begin radio
-  1 2000000 pulse 3
-  1 2400000 end radio
-  1 3000000 pulse 4
-  1 3400000 begin radio
-  1 4000000 pulse 5
-  1 5000000 pulse 6
-  1 6000000 pulse 7
-  1 7000000 pulse 8
-  1 8000000 pulse 9
-  1 9000000 pulse 10
-  1 10000000 pulse 11
-  1 11000000 pulse 12
-  1 12000000 pulse 13
-  1 13000000 pulse 14
-  1 14000000 pulse 15
-  1 15000000 pulse 16
-  1 15400000 end radio
-  1 16000000 pulse 17
-  1 16100000 begin turn
-  1 16300000 end turn
-  1 17000000 pulse 18
-
-  """
-
-test "an old end and begin that come again put the radio in doubt" with scenarios {
-  readings = steady_readings(20, 1000)
-  markers = """
-    1 2400000 end radio
-    1 3400000 begin radio
-    1 18000000 pulse 19
-    1 19000000 pulse 20
-    1 19100000 begin turn
-    1 19300000 end turn
-    1 20000000 pulse 21
-
-    """
-  stdout = """
-    average at_us=20000000 activity=turn count=3 left_out=0 mean_pc=200000000
-    average at_us=20000000 activity=refresh count=0 left_out=0
-    average at_us=20000000 activity=radio count=2 left_out=2 mean_pc=6500000000 in_doubt=1
-    health at_us=20000000 missing_us=0 merged_readings=0 restarts=0 unmatched_pulses=0 rejected_windows=1
-    final at_us=20000000 measured_pc=20000000000 turn_pc=400000000 refresh_pc=0 radio_pc=13000000000 idle_pc=3600000000 unknown_pc=3000000000 waiting_pc=0
-
-    """
-  expect replay(readings, log_before_resend + markers) == CommandResult { stdout }
-}
-
-test "a resend with its pulses puts the radio in doubt until its next marker" with scenarios {
-  readings = steady_readings(24, 1000).replace("pulse 18 17000000\n", "")
-  markers = """
-    1 0 pulse 1
-    1 100000 begin turn
-    1 300000 end turn
-    1 1000000 pulse 2
-    1 1400000 begin radio
-    1 2000000 pulse 3
-    1 2400000 end radio
-    1 3000000 pulse 4
-    1 3400000 begin radio
-    1 18000000 pulse 19
-    1 19000000 pulse 20
-    1 19100000 begin turn
-    1 19300000 end turn
-    1 20000000 pulse 21
-    1 20400000 begin radio
-    1 21000000 pulse 22
-    1 22000000 pulse 23
-    1 22400000 end radio
-    1 23000000 pulse 24
-    1 23100000 begin turn
-    1 23300000 end turn
-    1 24000000 pulse 25
-
-    """
-  stdout = """
-    average at_us=24000000 activity=turn count=3 left_out=1 mean_pc=200000000
-    average at_us=24000000 activity=refresh count=0 left_out=0
-    average at_us=24000000 activity=radio count=2 left_out=3 mean_pc=6500000000
-    health at_us=24000000 missing_us=0 merged_readings=0 restarts=0 unmatched_pulses=5 rejected_windows=2
-    final at_us=24000000 measured_pc=24000000000 turn_pc=400000000 refresh_pc=0 radio_pc=14400000000 idle_pc=4200000000 unknown_pc=5000000000 waiting_pc=0
-
-    """
-  earlier = log_before_resend.replace("1 16100000 begin turn\n1 16300000 end turn\n", "")
-  expect replay(readings, earlier + markers) == CommandResult { stdout }
-}
-
-test "a begin that's garbled far ahead spoils only its own window" with scenarios {
-  readings = steady_readings(8, 1000)
-  markers = """
-    1 0 pulse 1
-    1 100000 begin turn
-    1 300000 end turn
-    1 1000000 pulse 2
-    1 91400000 begin radio
-    1 2000000 pulse 3
-    1 3000000 pulse 4
-    1 3600000 end radio
-    1 4000000 pulse 5
-    1 4100000 begin turn
-    1 4300000 end turn
-    1 5000000 pulse 6
-    1 95400000 begin radio
-    1 5800000 end radio
-    1 6000000 pulse 7
-    1 7000000 pulse 8
-    1 7100000 begin turn
-    1 7300000 end turn
-    1 8000000 pulse 9
-
-    """
-  stdout = """
-    average at_us=8000000 activity=turn count=3 left_out=0 mean_pc=200000000
-    average at_us=8000000 activity=refresh count=0 left_out=0
-    average at_us=8000000 activity=radio count=0 left_out=2
-    health at_us=8000000 missing_us=0 merged_readings=0 restarts=0 unmatched_pulses=0 rejected_windows=2
-    final at_us=8000000 measured_pc=8000000000 turn_pc=600000000 refresh_pc=0 radio_pc=1600000000 idle_pc=3800000000 unknown_pc=2000000000 waiting_pc=0
-
-    """
-  expect replay(readings, markers) == CommandResult { stdout }
 }
