@@ -109,6 +109,13 @@ test "a wrong command line or a missing file ends with 2" with scenarios {
   })
 }
 
+test "giving - for both inputs prints no report" with scenarios {
+  with_example(() => {
+    result = run_command("- -")
+    expect result.exit_code == 2 and result.stdout == "" and result.stderr.contains("only")
+  })
+}
+
 test "lost output ends the worker with 3, even though its input is still open" with scenarios {
   with_example(() => {
     process = start_command("- markers --report-every 100ms")

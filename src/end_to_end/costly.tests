@@ -13,6 +13,49 @@ test "--costly decides which page turns are reported" with scenarios {
   })
 }
 
+test "a page turn at exactly --costly isn't reported, and one just over it is" with scenarios {
+  readings = steady_readings(1, 1000)
+  markers = """
+    1 0 pulse 1
+    1 10000 begin turn
+    1 20000 end turn
+    1 60000 begin turn
+    1 70000 end turn
+    1 110000 begin turn
+    1 120000 end turn
+    1 160000 begin turn
+    1 170000 end turn
+    1 210000 begin turn
+    1 220000 end turn
+    1 260000 begin turn
+    1 270000 end turn
+    1 310000 begin turn
+    1 320000 end turn
+    1 360000 begin turn
+    1 370000 end turn
+    1 410000 begin turn
+    1 420000 end turn
+    1 460000 begin turn
+    1 470000 end turn
+    1 510000 begin turn
+    1 522000 end turn
+    1 560000 begin turn
+    1 572219 end turn
+    1 1000000 pulse 2
+
+    """
+  stdout = """
+    costly at_us=560000 duration_us=12219 charge_pc=12219000 mean_pc=10181818 turn_pc=12219000 refresh_pc=0 radio_pc=0
+    average at_us=1000000 activity=turn count=12 left_out=0 mean_pc=10351583
+    average at_us=1000000 activity=refresh count=0 left_out=0
+    average at_us=1000000 activity=radio count=0 left_out=0
+    health at_us=1000000 missing_us=0 merged_readings=0 restarts=0 unmatched_pulses=0 rejected_windows=0
+    final at_us=1000000 measured_pc=1000000000 turn_pc=124219000 refresh_pc=0 radio_pc=0 idle_pc=875781000 unknown_pc=0 waiting_pc=0
+
+    """
+  expect replay(readings, markers, "--costly 120") == CommandResult { stdout }
+}
+
 test "a page turn is judged against its own kind, once that has ten" with scenarios {
   turns = List.filled(10, ("text", 10_000))
     + List.filled(9, ("flash", 30_000))

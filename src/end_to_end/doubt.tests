@@ -1,6 +1,6 @@
 // What a damaged line in the device's log puts in doubt, and for how long.
-import server/scenarios { CommandResult }
-import ../main { not_a_marker, one_warning, replay, steady_readings }
+import server/scenarios { CommandResult, run_command }
+import ../main { not_a_marker, one_warning, replay, steady_readings, with_files }
 
 test "a log that's joined in mid line gives the clean log's output" with scenarios {
   readings = steady_readings(2)
@@ -88,4 +88,34 @@ test "a boot banner leaves no doubt after the restart, and later damage does" wi
 
     """
   expect replay(readings, markers) == CommandResult { exit_code: 1, stdout, stderr }
+}
+
+test "a log may use CRLF, and a last line with no ending casts doubt" with scenarios {
+  markers = """
+    # device log
+
+    1 0 pulse 1
+    1 100000 begin turn
+    1 300000 end turn
+    1 1000000 pulse 2
+    1 1100000 begin turn
+    1 1300000 end turn
+    1 2000000 pulse 3
+    """
+  stdout = """
+    average at_us=2000000 activity=turn count=1 left_out=1 mean_pc=200000000 in_doubt=1
+    average at_us=2000000 activity=refresh count=0 left_out=0
+    average at_us=2000000 activity=radio count=0 left_out=0
+    health at_us=2000000 missing_us=0 merged_readings=0 restarts=0 unmatched_pulses=0 rejected_windows=1
+    final at_us=2000000 measured_pc=2000000000 turn_pc=200000000 refresh_pc=0 radio_pc=0 idle_pc=800000000 unknown_pc=1000000000 waiting_pc=0
+
+    """
+  stderr =
+    one_warning("markers line 9: the last line has no line ending, so it may have been cut off")
+  readings = steady_readings(2, 1000)
+  files: [(Str, [u8])] = [("readings", readings)]
+  with_files(files, () => {
+    expect run_command("readings -", input: markers.replace("\n", "\r\n"))
+      == CommandResult { exit_code: 1, stdout, stderr }
+  })
 }

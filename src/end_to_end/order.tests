@@ -129,3 +129,29 @@ test "a begin that's garbled far ahead spoils only its own window" with scenario
     """
   expect replay(readings, markers) == CommandResult { stdout }
 }
+
+test "runs after the device's clock is set back by an hour are averaged" with scenarios {
+  readings = steady_readings(3, 1000)
+  markers = """
+    1 3600000000 pulse 1
+    1 3600200000 begin radio
+    1 3600600000 end radio
+    1 3601000000 pulse 2
+    1 2000000 pulse 3
+    1 2100000 begin turn
+    1 2300000 end turn
+    1 2400000 begin radio
+    1 2600000 end radio
+    1 3000000 pulse 4
+
+    """
+  stdout = """
+    average at_us=3000000 activity=turn count=1 left_out=0 mean_pc=200000000
+    average at_us=3000000 activity=refresh count=0 left_out=0
+    average at_us=3000000 activity=radio count=2 left_out=0 mean_pc=300000000
+    health at_us=3000000 missing_us=0 merged_readings=0 restarts=0 unmatched_pulses=0 rejected_windows=1
+    final at_us=3000000 measured_pc=3000000000 turn_pc=200000000 refresh_pc=0 radio_pc=600000000 idle_pc=1200000000 unknown_pc=1000000000 waiting_pc=0
+
+    """
+  expect replay(readings, markers) == CommandResult { stdout }
+}

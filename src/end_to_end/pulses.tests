@@ -37,6 +37,57 @@ test "--max-drift decides which windows are used" with scenarios {
   })
 }
 
+test "a window may drift by exactly --max-drift, and no more" with scenarios {
+  readings = steady_readings(2, 1000)
+  markers = """
+    1 0 pulse 1
+    1 103000 begin turn
+    1 309000 end turn
+    1 1030000 pulse 2
+    1 1130000 begin turn
+    1 1330000 end turn
+    1 2060001 pulse 3
+
+    """
+  stdout = """
+    average at_us=2000000 activity=turn count=1 left_out=1 mean_pc=200000000
+    average at_us=2000000 activity=refresh count=0 left_out=0
+    average at_us=2000000 activity=radio count=0 left_out=0
+    health at_us=2000000 missing_us=0 merged_readings=0 restarts=0 unmatched_pulses=0 rejected_windows=1
+    final at_us=2000000 measured_pc=2000000000 turn_pc=200000000 refresh_pc=0 radio_pc=0 idle_pc=800000000 unknown_pc=1000000000 waiting_pc=0
+
+    """
+  expect replay(readings, markers, "--max-drift 3") == CommandResult { stdout }
+}
+
+test "a page turn that spans a garbled pulse number, on either side, is averaged" with scenarios {
+  readings = steady_readings(7, 1000).replace("pulse 3 ", "pulse 30 ")
+  markers = """
+    1 0 pulse 1
+    1 1000000 pulse 2
+    1 1900000 begin turn
+    1 2000000 pulse 3
+    1 2100000 end turn
+    1 3000000 pulse 4
+    1 4000000 pulse 5
+    1 4800000 begin turn
+    1 5000000 pulse 60
+    1 5200000 end turn
+    1 6000000 pulse 7
+    1 7000000 pulse 8
+
+    """
+  stdout = """
+    average at_us=7000000 activity=turn count=2 left_out=0 mean_pc=300000000
+    average at_us=7000000 activity=refresh count=0 left_out=0
+    average at_us=7000000 activity=radio count=0 left_out=0
+    health at_us=7000000 missing_us=0 merged_readings=0 restarts=0 unmatched_pulses=2 rejected_windows=0
+    final at_us=7000000 measured_pc=7000000000 turn_pc=600000000 refresh_pc=0 radio_pc=0 idle_pc=6400000000 unknown_pc=0 waiting_pc=0
+
+    """
+  expect replay(readings, markers) == CommandResult { stdout }
+}
+
 test "one garbled pulse loses almost nothing, though the markers are an hour late" with scenarios {
   (sound, garbled) = each(
     ("\npulse 1800 ", "\npulse 180 "),

@@ -159,3 +159,37 @@ test "--buffer decides when readings are coarsened" with scenarios {
     expect result.stdout.contains(" merged_readings={merged} ")
   })
 }
+
+test "a marker inside a coarsened block splits its charge by time" with scenarios {
+  readings = """
+    pulse 1 0
+    0 100000 1000
+    100000 200000 9000
+    200000 300000 9000
+    300000 400000 1000
+    400000 500000 1000
+    500000 600000 1000
+    600000 700000 1000
+    700000 800000 1000
+    800000 900000 1000
+    900000 1000000 1000
+    pulse 2 1000000
+
+    """
+  markers = """
+    1 0 pulse 1
+    1 100000 begin turn
+    1 300000 end turn
+    1 1000000 pulse 2
+
+    """
+  stdout = """
+    average at_us=1000000 activity=turn count=1 left_out=0 mean_pc=1000000000
+    average at_us=1000000 activity=refresh count=0 left_out=0
+    average at_us=1000000 activity=radio count=0 left_out=0
+    health at_us=1000000 missing_us=0 merged_readings=6 restarts=0 unmatched_pulses=0 rejected_windows=0
+    final at_us=1000000 measured_pc=2600000000 turn_pc=1000000000 refresh_pc=0 radio_pc=0 idle_pc=1600000000 unknown_pc=0 waiting_pc=0
+
+    """
+  expect replay(readings, markers, "--buffer 8") == CommandResult { stdout }
+}

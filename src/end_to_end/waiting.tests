@@ -1,7 +1,9 @@
 // How long readings wait for markers, in a replay and on a live bench.
 import sim
-import server/scenarios { start_command }
-import ../main { example_markers, example_output, example_readings, with_example, with_files }
+import server/scenarios { CommandResult, start_command }
+import ../main {
+  example_markers, example_output, example_readings, replay, with_example, with_files,
+}
 
 table Chatter     | written: Str {
   silence         | ""
@@ -13,6 +15,41 @@ table Chatter     | written: Str {
 
 // Some seconds of the bench's lines, which come all at once after a pause.
 data Burst { pause_s: u8, seconds: u8, turns_per_second: u8 }
+
+test "a window may last exactly --wait, and no longer" with scenarios {
+  readings = """
+    pulse 1 0
+    0 2000000 1000
+    pulse 2 2000000
+    2000000 4000001 1000
+    pulse 3 4000001
+    4000001 5000000 1000
+    pulse 4 5000000
+
+    """
+  markers = """
+    1 0 pulse 1
+    1 100000 begin turn
+    1 300000 end turn
+    1 2000000 pulse 2
+    1 2100000 begin turn
+    1 2300000 end turn
+    1 4000001 pulse 3
+    1 4100000 begin turn
+    1 4300000 end turn
+    1 5000000 pulse 4
+
+    """
+  stdout = """
+    average at_us=5000000 activity=turn count=2 left_out=1 mean_pc=200000000
+    average at_us=5000000 activity=refresh count=0 left_out=0
+    average at_us=5000000 activity=radio count=0 left_out=0
+    health at_us=5000000 missing_us=0 merged_readings=0 restarts=0 unmatched_pulses=0 rejected_windows=1
+    final at_us=5000000 measured_pc=5000000000 turn_pc=400000000 refresh_pc=0 radio_pc=0 idle_pc=2599999000 unknown_pc=2000001000 waiting_pc=0
+
+    """
+  expect replay(readings, markers, "--wait 2s") == CommandResult { stdout }
+}
 
 test "a replay waits for slow markers, but only so long" with scenarios {
   (delay, unknown) = each((9s, "100000000"), (11s, "61500000000"))
