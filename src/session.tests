@@ -3,9 +3,21 @@ import ./reports { Status }
 import ./shares { Shares }
 import ./tally { Average }
 
+const usual = Settings { wait: 1s, report_interval: 1s, capacity: 8, costly: 150, max_drift: 2 }
+
+// Turns the activity on if it's off, or else off, and returns the edge that the device would log.
+fn toggle(edit running: Set<input.Activity>, activity: input.Activity) -> input.Edge {
+  if running.swap_remove(activity) { return :end(activity) }
+  running.add(activity)
+  :begin(activity, kinds.unnamed)
+}
+
+fn edge_line(at: Int, edge: input.Edge) -> Text {
+  "1 {at} {if edge is :end(_) { "end" } else { "begin" }} {edge.activity().name}\n"
+}
+
 fn with_readings(text: Str) -> Session {
-  var session =
-    Session(Settings { wait: 1s, report_interval: 1s, capacity: 8, costly: 150, max_drift: 2 })
+  var session = Session(usual)
   session.readings.receive(:bytes(text.bytes))
   session.readings.receive(:end)
   session
@@ -133,7 +145,7 @@ type Gap = Int where 1 <= it <= 800
 type Lead = Int where 0 <= it <= 3000
 
 // A begin or an end that comes `gap` us after the last, and is written `lead` us too early.
-data Toggle { activity: input.Activity, gap: Gap, lead: Lead? }
+data EarlyEdge { activity: input.Activity, gap: Gap, lead: Lead? }
 
 // What the activities that were really running would pay for 1 uA.
 fn true_shares(running: Set<input.Activity>, duration: Int) -> Shares {
@@ -142,21 +154,19 @@ fn true_shares(running: Set<input.Activity>, duration: Int) -> Shares {
 }
 
 test "however early markers are written, nobody pays for more than it drew in any window" (
-  toggles: List<Toggle>,
+  edges: List<EarlyEdge>,
 ) {
   var log = List<(Int, Text)>(), happenings = List<(Int, input.Activity)>(), now = 0
-  for toggle in toggles {
-    now += toggle.gap
-    count = happenings.count(((_, activity)) => activity == toggle.activity)
-    line = "1 {now} {if count % 2 == 0 { "begin" } else { "end" }} {toggle.activity.name}\n"
-    log.push((now - (toggle.lead else 0), line))
-    happenings.push((now, toggle.activity))
+  var begun = Set<input.Activity>()
+  for edge in edges {
+    now += edge.gap
+    log.push((now - (edge.lead else 0), edge_line(now, toggle(edit begun, edge.activity))))
+    happenings.push((now, edge.activity))
   }
 
   end = (now + 2000).round_up(1000)
   for at in 0..=end by 1000 { log.push((at, "1 {at} pulse {at}\n")) }
-  var session =
-    Session(Settings { wait: 1s, report_interval: 1s, capacity: 8, costly: 150, max_drift: 2 })
+  var session = Session(usual)
   session.markers.receive(:bytes(log.sorted_by(line => line.0).map(line => line.1).join("").bytes))
   session.readings.receive(:bytes("pulse 0 0\n".bytes))
 
@@ -165,7 +175,7 @@ test "however early markers are written, nobody pays for more than it drew in an
     var most = session.join.ledger.shares
     for (at, activity) in happenings.filter(((at, _)) => to - 1000 < at <= to) {
       most = most.plus(true_shares(running, at - replace(edit from, at)))
-      if not running.swap_remove(activity) { running.add(activity) }
+      _ = toggle(edit running, activity)
     }
 
     most = most.plus(true_shares(running, to - replace(edit from, to)))
@@ -213,8 +223,7 @@ const intervals = 16
 // Each interval is 1000 us and has a page turn. The log is `delay` intervals behind the bench.
 fn expect_at_most_three_lost(garbling: Garbling, delay: Int, spare_wait: Int) {
   wait = 1ms * (max(delay, 0) + spare_wait)
-  var session =
-    Session(Settings { wait, report_interval: 1s, capacity: 100, costly: 150, max_drift: 2 })
+  var session = Session(Settings { ..usual, wait, capacity: 100 })
   for step in min(delay, 0)..=intervals + max(delay, 0) {
     if 0 <= step <= intervals {
       at = step * 1000
@@ -276,11 +285,8 @@ fn tell(deeds: [Deed]) -> Story {
     log.push(Marker { boot, at, mark: :pulse(number) })
     first_half = running
     match deed {
-      :toggle(activity) => {
-        is_begin = not running.swap_remove(activity) and running.add(activity)
-        edge: input.Edge = if is_begin { :begin(activity, kinds.unnamed) } else { :end(activity) }
-        log.push(Marker { boot, at: at + 500, mark: :edge(edge) })
-      }
+      :toggle(activity) =>
+        log.push(Marker { boot, at: at + 500, mark: :edge(toggle(edit running, activity)) })
       :rest => {}
       :restart => {
         running.clear()
@@ -298,8 +304,7 @@ fn tell(deeds: [Deed]) -> Story {
 
 // Joins this log with the story's readings, and checks each activity's bill in each interval.
 fn Story.play(self, log: [Marker]) -> Status {
-  var books =
-    Join(Settings { wait: story_wait, report_interval: 1s, capacity: 8, costly: 150, max_drift: 2 })
+  var books = Join(Settings { ..usual, wait: story_wait })
   var unread = Deque.of(copy log)
   books.add_bench_line(input.parse_bench_line("pulse 0 0"))
   for i, halves in @halves {
@@ -352,9 +357,8 @@ test "edges that are garbled far ahead cost their own windows, and take effect i
   for i, stamps in windows {
     var lines = ""
     for stamp in stamps {
-      is_begin = not running.swap_remove(stamp.activity) and running.add(stamp.activity)
       at = if stamp.ahead is some(ahead) { (100 + Int(ahead)) * 1_000_000 } else { i * 2000 }
-      lines.add("1 {at} {if is_begin { "begin" } else { "end" }} {stamp.activity.name}\n")
+      lines.add(edge_line(at, toggle(edit running, stamp.activity)))
     }
 
     log += [lines, ""]
