@@ -1,7 +1,7 @@
 #!/bin/sh
 # Puts one hiccup into runs of a real size.
 set -eu
-expect() { grep -q -- "$1" out || { echo "expected '$1' in:"; tail -n 5 out; exit 1; }; }
+. "$(dirname "$0")/helpers.sh"
 
 # An hour at 1,000 uA, with a page turn every second.
 awk 'BEGIN { for (s = 0; s <= 3600; s++) {
@@ -23,10 +23,10 @@ live_hour() {
 
 for garbled in '180 1800000000' '1800 180000000' '1800 18000000000'; do
   live_hour "s/^pulse 1800 .*/pulse $garbled/"
-  expect 'activity=turn count=3600 left_out=0 mean_pc=200000000$'
+  expect out 'activity=turn count=3600 left_out=0 mean_pc=200000000$'
 done
 live_hour 's/ pulse 1200$/ pulse 1700/'
-expect 'activity=turn count=3598 left_out=2 mean_pc=200000000$'
+expect out 'activity=turn count=3598 left_out=2 mean_pc=200000000$'
 
 # The bench's clock steps back over nearly all of a million waiting readings. Closing up the buffer
 # behind each of them would take many minutes.
@@ -34,5 +34,5 @@ awk 'BEGIN { for (t = 0; t < 1000000; t++) print t, t + 1, 1; for (t = 10; t <= 
 code=0
 timeout 30 "$PROGRAM" R /dev/null --buffer 1000000 --report-every 1000001us > out 2> /dev/null || code=$?
 [ $code = 1 ] || { echo "expected exit code 1, but got $code"; exit 1; }
-expect '^totals .* measured_pc=1000002 .* unknown_pc=999990 waiting_pc=12$'
-expect '^health .* missing_us=0 merged_readings=0 '
+expect out '^totals .* measured_pc=1000002 .* unknown_pc=999990 waiting_pc=12$'
+expect out '^health .* missing_us=0 merged_readings=0 '

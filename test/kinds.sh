@@ -3,6 +3,7 @@
 # draw 70% too much, and a flash's current creeps up by 30%. The radio gives 40 kinds in rotation,
 # each with a name of the greatest length.
 set -eu
+. "$(dirname "$0")/helpers.sh"
 
 awk 'function mark(ms, what) { printf "1 %d000 %s\n", s * 1000 + ms, what > "markers" }
 BEGIN {
@@ -25,10 +26,9 @@ BEGIN {
 "$PROGRAM" readings markers > out
 
 tail -n 42 out > last
-expect() { grep -q -- "$1" last || { echo "expected '$1' in:"; cat last; exit 1; }; }
-expect "kind=text count=72000 left_out=0 .* min_pc=200000000 max_pc=340000000 recent_pc=200000000 "
-expect "kind=full count=14400 .* mean_pc=2645000000 min_pc=2300000000 .* recent_pc=2990000000 mean_us=100000$"
-expect "activity=radio kind=other count=$((86400 * 8 / 40)) left_out=0 "
+expect last "kind=text count=72000 left_out=0 .* min_pc=200000000 max_pc=340000000 recent_pc=200000000 "
+expect last "kind=full count=14400 .* mean_pc=2645000000 min_pc=2300000000 .* recent_pc=2990000000 mean_us=100000$"
+expect last "activity=radio kind=other count=$((86400 * 8 / 40)) left_out=0 "
 test "$(grep -c '^kind .* activity=radio ' last)" = 33
 test "$(grep -c '^costly .* charge_pc=340000000 .* kind=text$' out)" = 10
 test "$(grep -c '^costly ' out)" = 10

@@ -3,6 +3,7 @@
 # a page turn every 10 s, on a device whose clock runs 0.1% fast. Every 100th turn uses the radio.
 # A reading is missing from the turn at 1,010 s, and the device restarts in the one at 2,010 s.
 set -eu
+. "$(dirname "$0")/helpers.sh"
 seconds=$((${HOURS:-24} * 3600))
 mkfifo readings markers
 
@@ -42,11 +43,10 @@ turns_pc=$(((turns + 2 * costly) * usual_pc))
 measured_pc=$((turns_pc + (seconds * 1000000 - turns * 500000) * 1000 - 1000000000))
 
 tail -n 5 out > last
-expect() { grep -q -- "$1" last || { echo "expected '$1' in:"; cat last; exit 1; }; }
-expect "activity=turn count=$((turns - 2)) left_out=2 mean_pc=$(((turns_pc - 2 * usual_pc) / (turns - 2)))$"
-expect "activity=radio count=$costly left_out=0 mean_pc=30000000000$"
-expect "missing_us=10000 merged_readings=0 restarts=1 unmatched_pulses=0 rejected_windows=1$"
-expect "^final .* measured_pc=$measured_pc .* unknown_pc=50500000000 waiting_pc=0$"
+expect last "activity=turn count=$((turns - 2)) left_out=2 mean_pc=$(((turns_pc - 2 * usual_pc) / (turns - 2)))$"
+expect last "activity=radio count=$costly left_out=0 mean_pc=30000000000$"
+expect last "missing_us=10000 merged_readings=0 restarts=1 unmatched_pulses=0 rejected_windows=1$"
+expect last "^final .* measured_pc=$measured_pc .* unknown_pc=50500000000 waiting_pc=0$"
 test "$(grep -c '^costly .* charge_pc=150000000000 ' out)" = $costly
 test "$(grep -c '^costly ' out)" = $costly
 test "$(grep -c '^totals ' out)" = $((seconds / 60))

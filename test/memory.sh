@@ -3,6 +3,7 @@
 # quarter. A run has 400,000 pulses, as 4.6 days would at one a second, but they're 100 us apart so
 # that the worker's own clock also goes through many waits.
 set -eu
+. "$(dirname "$0")/helpers.sh"
 [ -r /proc/self/status ] || { echo "measuring memory needs /proc" > "$SKIP_FILE"; exit 0; }
 pulses=400000
 allowed_growth_kb=2048  # Keeping 8 bytes for each pulse would be more.
@@ -53,9 +54,7 @@ measure() {
     exit !(early > 0 && late > 0 && late - early <= allowed)
   }'
 
-  code=0
-  wait $worker || code=$?
-  [ $code = "$2" ] || { echo "$1: expected exit code $2, but got $code"; exit 1; }
+  expect_exit "$2" wait $worker
   tail -n 1 out | grep -q "^final .* measured_pc=$3 " || { tail -n 5 out; exit 1; }
 }
 

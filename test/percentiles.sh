@@ -1,7 +1,7 @@
 #!/bin/sh
 # Replays two long runs with --percentiles: one with a costly tail, and one with the widest costs.
 set -eu
-expect() { grep -q -- "$1" last || { echo "expected '$1' in:"; cat last; exit 1; }; }
+. "$(dirname "$0")/helpers.sh"
 
 # Four hours with a text turn every second, of which one in thirty draws 35% too much.
 awk 'BEGIN {
@@ -17,8 +17,8 @@ awk 'BEGIN {
 "$PROGRAM" readings markers --percentiles > out
 tail -n 6 out > last
 figures="p50_pc=200000000 p95_pc=201000000 p99_pc=270000000"
-expect "^average .* activity=turn count=14400 .* $figures$"
-expect "^kind .* kind=text count=14400 .* $figures$"
+expect last "^average .* activity=turn count=14400 .* $figures$"
+expect last "^kind .* kind=text count=14400 .* $figures$"
 
 # 100,000 turns, each with a reading of its own, whose costs have either sign and up to 17 digits.
 awk 'BEGIN {
@@ -44,5 +44,5 @@ sort -n costs > rising
 for percent in 50 95 99; do
   cost=$(sed -n "${percent}000p" rising)
   rounded=$(echo "$cost" | cut -c 1-3)$(echo "$cost" | cut -c 4- | tr 1-9 0)
-  expect " count=100000 .* p${percent}_pc=$rounded\b"
+  expect last " count=100000 .* p${percent}_pc=$rounded\b"
 done
