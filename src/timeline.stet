@@ -8,9 +8,6 @@ import ./units { Time }
 // A device whose clock has stopped could otherwise fill one window forever.
 const max_window_edges = 100_000
 
-// A log of ever new boots could otherwise fill memory.
-const max_left_boots = 16
-
 pub type DriftPercent = Int where 1 <= it <= 50
 
 // What happened on the device, in order.
@@ -32,21 +29,20 @@ pub type Timeline {
   max_window: Int,  // in microseconds
   max_drift: DriftPercent,
   last_boot: Int? = none,
-  named: [Bool; 3] = [false; 3],         // whether each activity has had an edge, in any boot
-  stepped_back: [Bool; 3] = [false; 3],  // whether each is in a doubt that the next pulse may lift
+  named: [Bool; 3] = [false; 3],  // whether each activity has had an edge, in any boot
   running: Set<Activity> = Set(),
-  order: Order,  // of this boot's markers
+  order: Order,
 
-  // The same for boots that the log has left since the last shared pulse. It comes back to one
-  // after a garbled boot number, or a resend that reaches into an earlier boot.
-  left_boots: Map<Int, Order> = Map(),
+  // Whether each activity is in doubt only because its last edge may have been resent. The order's
+  // verdict at the next shared pulse can lift that doubt, but not one about a damaged line.
+  awaits_verdict: [Bool; 3] = [false; 3],
   window: Window? = none,
   pub readonly events: List<Event> = [],
   pub readonly restarts: Int = 0,
   pub readonly rejected_windows: Int = 0,
 }
   claim every activity: Activity {
-    if @stepped_back[Int(activity)] { @window is none }
+    if @awaits_verdict[Int(activity)] { @window is none }
   }
 
 // Where the open window starts on the bench's clock, if there is one.
@@ -57,7 +53,7 @@ pub spec fn Timeline.boot(self) -> Int? { @last_boot }
 
 pub spec fn Timeline.has_named(self, activity: Activity) -> Bool { @named[Int(activity)] }
 
-pub spec fn Timeline.may_trust(self, activity: Activity) -> Bool { @stepped_back[Int(activity)] }
+pub spec fn Timeline.may_trust(self, activity: Activity) -> Bool { @awaits_verdict[Int(activity)] }
 
 // Whether an edge of the activity is waiting for the next pulse.
 pub spec fn Timeline.holds(self, activity: Activity) -> Bool {
@@ -199,7 +195,7 @@ pub fn Timeline.finish(edit self) {
 // The line could have been any marker.
 fn Timeline.add_damage(edit self) {
   @reject_window()
-  @stepped_back = [false; 3]
+  @awaits_verdict = [false; 3]
   @doubt_named()
 }
 
@@ -242,24 +238,14 @@ fn Timeline.check_clock(edit self, marker: Marker) {
   if replace(edit @last_boot, marker.boot) is some(boot) and marker.boot != boot {
     @reject_window()
     @running.clear()
-    @stepped_back = [false; 3]
-    @switch_order(boot, marker.boot)
+    @awaits_verdict = [false; 3]
+    @order.change_boot(from: boot, to: marker.boot)
     @restarts += 1
     @events.push(:restart)
   }
 
   was_overtaken = @order.add_marker(marker)
   if was_overtaken or @is_window_too_long(marker.at) { @reject_window() }
-}
-
-fn Timeline.switch_order(edit self, from_boot: Int, to_boot: Int) {
-  left = replace(edit @order, Order(@max_window))
-  if @left_boots.swap_remove(to_boot) is some(earlier) {
-    @order = earlier
-    @order.resume()
-  }
-
-  if @left_boots.size < max_left_boots { @left_boots[from_boot] = left }
 }
 
 fn Timeline.is_window_too_long(self, now: Time) -> Bool {
@@ -303,24 +289,23 @@ fn Timeline.add_edge(edit self, at: Time, edge: Edge) {
   }
 
   // If an activity's edges overtook each other, the last to come needn't be the last that happened.
-  was_overtaken = @order.add_edge(activity, at)
-  if not is_expected or was_overtaken { @reject_window() }
+  may_be_resent = @order.add_edge(activity, at)
+  if not is_expected or may_be_resent { @reject_window() }
   if not is_expected and edge is :begin(_, _) { @events.push(:lost_end(activity)) }
   if edit @window is some(window) { window.edges.push((at, edge)) } else { @add_unplaced(edge) }
-  if was_overtaken { @events.push(:doubt(activity)) }
-  @stepped_back[Int(activity)] = was_overtaken
+  if may_be_resent { @events.push(:doubt(activity)) }
+  @awaits_verdict[Int(activity)] = may_be_resent
 }
 
 fn Timeline.add_shared_pulse(edit self, pulse: Anchor) {
-  @left_boots.clear()
-  verdict = @order.settle(pulse.device)
-  @lift_doubts(verdict.is_in_order)
+  verdict = @order.add_shared_pulse(pulse.device)
+  @lift_doubts(verdict.is_believed)
 
   // A marker that overtook this pulse is already in the books, so a window can't start here.
   if verdict.was_overtaken { @rejected_windows += 1 } else { @add_anchor(pulse) }
 }
 
-fn Timeline.lift_doubts(edit self, is_in_order: [Bool; 3]) {
+fn Timeline.lift_doubts(edit self, is_believed: [Bool; 3]) {
   claim every activity: Activity { not @may_trust(activity) }
   claim if @window is not none { @events == old @events }
   claim @events.size >= old @events.size and every i, event in @events {
@@ -332,12 +317,12 @@ fn Timeline.lift_doubts(edit self, is_in_order: [Bool; 3]) {
   }
 
   for activity in Activity.all {
-    if @stepped_back[Int(activity)] and is_in_order[Int(activity)] {
+    if @awaits_verdict[Int(activity)] and is_believed[Int(activity)] {
       @events.push(:trust(activity))
     }
   }
 
-  @stepped_back = [false; 3]
+  @awaits_verdict = [false; 3]
 }
 
 fn Timeline.add_anchor(edit self, closing: Anchor) {
