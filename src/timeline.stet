@@ -112,7 +112,7 @@ pub fn Timeline.new(max_window: Duration, max_drift: DriftPercent) -> Timeline {
   Timeline { max_window: max_window.micros(), max_drift, order: Order(max_window.micros()) }
 }
 
-// Returns the events that have been settled since the last call.
+// Returns the events that have come up since the last call.
 pub fn Timeline.take_events(edit self) -> List<Event> { replace(edit @events, []) }
 
 pub fn Timeline.add(edit self, entry: Entry) {
@@ -175,6 +175,7 @@ pub fn Timeline.add(edit self, entry: Entry) {
   }
 
   :marker(marker, bench_time) = entry else return @add_damage()
+  @follow_boot(marker)
   @check_clock(marker)
   if marker.mark is :edge(edge) {
     @add_edge(marker.at, edge)
@@ -218,7 +219,8 @@ fn Timeline.doubt_named(edit self) {
   }
 }
 
-fn Timeline.check_clock(edit self, marker: Marker) {
+// Carries out a restart if the boot has changed.
+fn Timeline.follow_boot(edit self, marker: Marker) {
   proved require @events.is_empty()
   spec has_restarted = (old self).boot() is some(earlier) and marker.boot != earlier
   claim are_unplaced(@events) and @boot() == marker.boot
@@ -235,7 +237,7 @@ fn Timeline.check_clock(edit self, marker: Marker) {
       or (event is :edge(edge) and (old self).holds(edge.activity()))
   }
 
-  if replace(edit @last_boot, marker.boot) is some(boot) and marker.boot != boot {
+  if @last_boot is some(boot) and marker.boot != boot {
     @reject_window()
     @running.clear()
     @awaits_verdict = [false; 3]
@@ -244,6 +246,11 @@ fn Timeline.check_clock(edit self, marker: Marker) {
     @events.push(:restart)
   }
 
+  @last_boot = marker.boot
+}
+
+// Rejects the open window if the marker is out of order, or too far on for it.
+fn Timeline.check_clock(edit self, marker: Marker) {
   was_overtaken = @order.add_marker(marker)
   if was_overtaken or @is_window_too_long(marker.at) { @reject_window() }
 }
