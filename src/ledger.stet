@@ -254,7 +254,7 @@ pub fn Ledger.apply(edit self, event: Event) -> Run? {
   }
 
   match event {
-    :stretch(from, to) => @settle(from, to)
+    :stretch(from, to) => @assign_stretch(from, to)
     :edge(:begin(activity, kind)) => {
       @shares_at_begin[Int(activity)] = @shares
       @trackers[Int(activity)].begin(kind)
@@ -293,7 +293,8 @@ fn Ledger.end_run(edit self, activity: Activity) -> Run? {
   run
 }
 
-fn Ledger.settle(edit self, from: Time, to: Time) {
+// Moves a stretch's charge out of the buffer, to whoever was running.
+fn Ledger.assign_stretch(edit self, from: Time, to: Time) {
   proved require @can_go_on_from(from)
   claim every first: Int, last: Int {
     if (old @buffer).lies_within(first, last) { @buffer.lies_within(first, last) }
