@@ -1,5 +1,15 @@
-// Pairs each pulse in the device's log with the same pulse on the bench. Any pulse may be garbled,
-// so no run of the bench's pulses is forgotten on the word of just one.
+// Pairs each pulse in the device's log with the same pulse on the bench.
+//
+// Any pulse may be garbled, so nothing that would lose many others is done on the word of just one.
+// Each side's next pulse has to confirm it:
+//
+// - The bench's seems too low: it displaces no run of waiting pulses yet (`BenchPulses.suspect`).
+// - The bench's seems too high: the device's aren't given up on yet (`BenchPulses.has_passed`).
+// - The device's seems too high: if the bench lacks that number, the log waits only until a lower
+//   one follows (`is_contradicted`). If the bench has it, they're paired, but the pulses that this
+//   skips are kept for now (`discard_if_confirmed`), and don't count against a new boot.
+// - The device's seems too low: it takes two to refuse a boot (`Numbering`).
+import ./bench_pulses { BenchPulses }
 import ./input { Marker, Pulse }
 import ./numbering { Numbering }
 import ./units { Time }
@@ -13,16 +23,9 @@ pub type Entry = marker(Marker, bench_time: Time?) | damaged
 data DevicePulse { boot: Int, number: Int, at: Time }
 
 pub type Matcher {
-  wait: Int,                         // how long a bench pulse is kept, in microseconds
-  bench: Deque<Pulse> = Deque(),     // yet to be paired, and rising in both number and time
+  bench: BenchPulses,
   device: Deque<Marker?> = Deque(),  // none stands for a damaged line
-  suspect: Pulse? = none,            // the bench's latest, if it stepped back over several
   previous: DevicePulse? = none,     // the latest that has come out
-  latest_number: Int = -1,
-
-  // The lower of the bench's two latest numbers. Going by the latest alone, one garbled number
-  // would make all of the device's pulses look stale.
-  passed_number: Int = -1,
   has_bench_ended: Bool = false,
   pub readonly numbering: Numbering = Numbering(),
   pub readonly unmatched: Int = 0,  // the device's pulses that found no partner
@@ -44,36 +47,11 @@ pub spec fn line_of(entry: Entry) -> Marker? {
   if entry is :marker(marker, _) { marker } else { none }
 }
 
-pub fn Matcher.new(wait: Duration) -> Matcher { Matcher { wait: wait.micros() } }
+pub fn Matcher.new(wait: Duration) -> Matcher { Matcher { bench: BenchPulses(wait) } }
 
 // `reached` is how far the bench's readings have got.
 pub fn Matcher.add_bench_pulse(edit self, pulse: Pulse, reached: Time) {
-  // If two in a row are behind, the bench has really stepped back.
-  if @suspect.take() is some(suspect) and is_behind(pulse, @bench.last()) {
-    @keep_bench_pulse(suspect, reached)
-  }
-
-  if is_behind(pulse, @bench.get(@bench.size - 2)) {
-    @suspect = pulse
-  } else {
-    @keep_bench_pulse(pulse, reached)
-  }
-
-  @passed_number = min(@latest_number, pulse.number)
-  @latest_number = pulse.number
-}
-
-fn is_behind(pulse: Pulse, earlier: Pulse?) -> Bool {
-  earlier is some(other) and (pulse.number <= other.number or pulse.at <= other.at)
-}
-
-fn Matcher.keep_bench_pulse(edit self, pulse: Pulse, reached: Time) {
-  while is_behind(pulse, @bench.last()) { @bench.pop_back() }
-
-  // Its time ends others' wait only as far as a reading or another pulse bears it out.
-  now = min(pulse.at, max(reached, @bench.last()?.at else 0))
-  while @bench.first() is some(first) and now - first.at > @wait { @bench.pop_front() }
-  @bench.push_back(pulse)
+  @bench.add(pulse, reached)
 }
 
 pub fn Matcher.end_bench(edit self) { @has_bench_ended = true }
@@ -81,7 +59,7 @@ pub fn Matcher.end_bench(edit self) { @has_bench_ended = true }
 pub fn Matcher.take_recounts(edit self) -> List<Int> { @numbering.take_recounts() }
 
 // Whether no marker could be paired any more.
-pub fn Matcher.is_exhausted(self) -> Bool { @has_bench_ended and @bench.is_empty() }
+pub fn Matcher.is_exhausted(self) -> Bool { @has_bench_ended and @bench.waiting.is_empty() }
 
 // Whether another marker could help now. Reading no further ahead keeps a long log out of memory.
 pub fn Matcher.wants_markers(self) -> Bool {
@@ -111,17 +89,17 @@ pub fn Matcher.next(edit self) -> Entry? {
 
   // A pulse is only paired with one of the bench's that has its number.
   claim if result is some(:marker(marker, some(at))) {
-    marker.mark is :pulse(number) and (old @bench).items().has(Pulse { number, at })
+    marker.mark is :pulse(number) and (old @bench).has(Pulse { number, at })
   }
 
   first = try @device.first()
   var bench_time: Time? = none
   if first is some(marker) and marker.mark is :pulse(number) {
-    // Numbers rise, so this one is garbled, and waiting for it would hold up the log for good.
-    is_garbled = @next_pulse_number() is some(next) and next < number
-    has_passed = number <= @passed_number or @has_bench_ended
-    if not is_garbled and not has_passed and @bench_time_of(number) is none { return none }
-    bench_time = @pair(DevicePulse { boot: marker.boot, number, at: marker.at })
+    if @must_wait_for(number) { return none }
+    pulse = DevicePulse { boot: marker.boot, number, at: marker.at }
+    if @previous is some(previous) { @discard_if_confirmed(previous, pulse) }
+    @previous = pulse
+    bench_time = @pair(pulse)
     if bench_time is none { @unmatched += 1 }
   }
 
@@ -129,36 +107,37 @@ pub fn Matcher.next(edit self) -> Entry? {
   if first is some(marker) { :marker(marker, bench_time) } else { :damaged }
 }
 
-fn Matcher.bench_time_of(self, number: Int) -> Time? {
-  claim if result is some(at) { @bench.items().has(Pulse { number, at }) }
-
-  if number > (try @bench.last()).number { return none }
-  for pulse in @bench {
-    if pulse.number == number { return pulse.at }
-    if pulse.number > number { break }
-  }
-
-  none
+// Whether the bench may yet see the pulse that holds up the log.
+fn Matcher.must_wait_for(self, number: Int) -> Bool {
+  if @has_bench_ended or @bench.has_passed(number) or @is_contradicted(number) { return false }
+  @bench.time_of(number) is none
 }
 
-// Returns the bench's time for the pulse. If that skips some of the bench's pulses, they're kept
-// until the device's next one bears it out.
-fn Matcher.pair(edit self, pulse: DevicePulse) -> Time? {
-  claim if result is some(at) { (old @bench).items().has(Pulse { number: pulse.number, at }) }
+// Numbers rise, so if the device's next is lower, this one may be garbled, and waiting for it could
+// hold up the log for good.
+fn Matcher.is_contradicted(self, number: Int) -> Bool {
+  @next_pulse_number() is some(next) and next < number
+}
 
-  if replace(edit @previous, pulse) is some(previous) and @bears_out(previous, pulse) {
-    while @bench.first() is some(first) and first.number <= previous.number { @bench.pop_front() }
+// Discards the bench's pulses up to `previous`, if `next` confirms that the device got so far. A
+// lower number doesn't, unless `previous` was paired and `next` is a resend.
+fn Matcher.discard_if_confirmed(edit self, previous: DevicePulse, next: DevicePulse) {
+  is_resent = next.boot == previous.boot and next.at < previous.at
+  was_paired = previous.number == @numbering.last_paired
+  if next.number >= previous.number or (is_resent and was_paired) {
+    @bench.discard_through(previous.number)
   }
+}
+
+// Returns the bench's time for the pulse. Its partner is used up, unless the pair skips some of the
+// bench's pulses and so has yet to be confirmed.
+fn Matcher.pair(edit self, pulse: DevicePulse) -> Time? {
+  claim if result is some(at) { (old @bench).has(Pulse { number: pulse.number, at }) }
 
   if not @numbering.admit(pulse.boot, pulse.number) { return none }
-  bench_time = try @bench_time_of(pulse.number)
-  @numbering.note_pair(pulse.number, oldest_waiting: @bench[0].number)
-  if @bench[0].number == pulse.number { @bench.pop_front() }
+  bench_time = try @bench.time_of(pulse.number)
+  oldest = @bench.waiting[0].number
+  @numbering.note_pair(pulse.number, oldest_waiting: oldest)
+  if oldest == pulse.number { @bench.discard_through(oldest) }
   bench_time
-}
-
-// A lower number puts the previous one in question, unless that was paired and this is a resend.
-fn Matcher.bears_out(self, previous: DevicePulse, pulse: DevicePulse) -> Bool {
-  is_resent = pulse.boot == previous.boot and pulse.at < previous.at
-  pulse.number >= previous.number or (is_resent and previous.number == @numbering.last_paired)
 }

@@ -46,7 +46,7 @@ test "a silent device leaves only the recent pulses in memory" {
     matcher.add_bench_pulse(Pulse { number, at: number * 100 }, reached: number * 100)
   }
 
-  expect matcher.bench.size == 11
+  expect matcher.bench.waiting.size == 11
   matcher.add_marker(pulse(5))
   expect matcher.next() == :marker(pulse(5), none) and matcher.unmatched == 1
 }
@@ -64,7 +64,7 @@ test "a bench with no readings, or whose pulses stand still or go back, doesn't 
   for i in 0..1000 {
     pulse = Pulse { number: 1000 + i * number_step, at: 100_000 + i * time_step }
     matcher.add_bench_pulse(pulse, reached: 0)
-    expect matcher.bench.size <= 12
+    expect matcher.bench.waiting.size <= 12
   }
 }
 
