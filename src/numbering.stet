@@ -5,11 +5,11 @@
 type Stage = first_was_low | first_was_sound | judged
 
 pub type Numbering {
-  pub readonly last_paired: Int = -1,
+  pub readonly last_paired: Int? = none,
 
-  // A boot's first number is low up to here. It's `last_paired`, except just after a pair that
-  // skipped some of the bench's pulses, since that number may have been garbled upward.
-  low_through: Int = -1,
+  // If the latest pulse's pair skipped some of the bench's pulses, the first of those. Its number
+  // may have been garbled upward, so a new boot's first is compared with this one instead.
+  first_skipped: Int? = none,
   boot: Int? = none,  // of the latest pulse
   stage: Stage = :judged,
 
@@ -24,13 +24,18 @@ pub fn Numbering.new() -> Numbering { Numbering {} }
 // Takes each of the device's pulses in turn, and returns whether it may be paired.
 pub fn Numbering.admit(edit self, boot: Int, number: Int) -> Bool {
   if replace(edit @boot, boot) != boot {
-    @stage = if number <= @low_through { :first_was_low } else { :first_was_sound }
+    is_low = is_used(number, @first_skipped else @last_paired)
+    @stage = if is_low { :first_was_low } else { :first_was_sound }
   } else if @stage is not :judged {
-    @judge(boot, has_recounted: @stage is :first_was_low and number <= @last_paired)
+    @judge(boot, has_recounted: @stage is :first_was_low and is_used(number, @last_paired))
   }
 
-  @low_through = @last_paired
+  @first_skipped = none
   @stage is not :first_was_low and @refused_boot != boot
+}
+
+fn is_used(number: Int, highest_used: Int?) -> Bool {
+  highest_used is some(highest) and number <= highest
 }
 
 fn Numbering.judge(edit self, boot: Int, has_recounted: Bool) {
@@ -47,7 +52,7 @@ fn Numbering.judge(edit self, boot: Int, has_recounted: Bool) {
 // `oldest_waiting` is the lowest number that the bench had to offer.
 pub fn Numbering.note_pair(edit self, number: Int, oldest_waiting: Int) {
   @last_paired = number
-  @low_through = oldest_waiting
+  @first_skipped = if oldest_waiting < number { oldest_waiting } else { none }
 }
 
 // Returns the boots that have been refused since the last call.

@@ -7,7 +7,8 @@
 // - The bench's seems too high: the device's aren't given up on yet (`BenchPulses.has_passed`).
 // - The device's seems too high: if the bench lacks that number, the log waits only until a lower
 //   one follows (`is_contradicted`). If the bench has it, they're paired, but the pulses that this
-//   skips are kept for now (`discard_if_confirmed`), and don't count against a new boot.
+//   skips are kept for now (`discard_if_confirmed`), and don't count against a new boot
+//   (`Numbering.first_skipped`).
 // - The device's seems too low: it takes two to refuse a boot (`Numbering`).
 import ./bench_pulses { BenchPulses }
 import ./input { Marker, Pulse }
