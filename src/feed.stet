@@ -9,7 +9,7 @@ pub type Delivery =
   | end      // the input ended
   | stopped  // reading was stopped, so an unfinished line isn't the writer's fault
 
-pub data Warning { source: Text, line_number: Int, damage: Damage }
+pub data DamagedLine { source: Text, line_number: Int, damage: Damage }
 
 pub type Line<T> = parsed(T) | damaged
 
@@ -22,7 +22,7 @@ pub unique type Feed {
   pub readonly bytes_received: Int = 0,
   pub readonly damaged_lines: Int = 0,
   last_damaged_line: Int? = none,
-  warnings: List<Warning> = [],
+  warnings: List<DamagedLine> = [],
 }
 
 pub fn Feed.new(source: Str) -> Feed { Feed { source } }
@@ -72,11 +72,11 @@ pub fn Feed.next<T: Owned>(edit self, parse: fn([u8]) -> T fails Damage) -> Line
 pub fn Feed.reject(edit self, damage: Damage) {
   line_number = @lines.number
   if @last_damaged_line != line_number - 1 {
-    @warnings.push(Warning { source: @source, line_number, damage })
+    @warnings.push(DamagedLine { source: @source, line_number, damage })
   }
 
   @last_damaged_line = line_number
   @damaged_lines += 1
 }
 
-pub fn Feed.take_warnings(edit self) -> List<Warning> { replace(edit @warnings, []) }
+pub fn Feed.take_warnings(edit self) -> List<DamagedLine> { replace(edit @warnings, []) }

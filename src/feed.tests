@@ -28,7 +28,7 @@ test "a run of damaged lines gets one warning" {
 test "a line that's too long is skipped" {
   var feed = Feed("test")
   expect feed.read("1\n{"7".repeat(20_000)}\n2\n", each(1000, 30_000), :end) == [1, -1, 2]
-  expect feed.take_warnings() == [Warning { source: "test", line_number: 2, damage: :too_long }]
+  expect feed.take_warnings() == [DamagedLine { source: "test", line_number: 2, damage: :too_long }]
 }
 
 test "an unfinished last line is never used, and is only damage if the input ended" {

@@ -340,8 +340,6 @@ pub fn Join.take_reports(edit self) -> List<Report> { replace(edit @reports, [])
 // Returns the boots that have been found to count their pulses afresh since the last call.
 pub fn Join.take_recounts(edit self) -> List<Int> { @matcher.take_recounts() }
 
-pub fn Join.has_recount(self) -> Bool { @matcher.numbering.has_recount }
-
 // Closes the books. Whatever is still waiting for markers becomes unknown.
 pub fn Join.finish(edit self) -> Status {
   claim result.measured == old @ledger.measured

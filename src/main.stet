@@ -57,7 +57,7 @@ fn run(options: Options) -> u8 {
   match worker.run(job) {
     :done(faults) if faults.damaged_lines > 0 =>
       io.report(1, "page-energy: damaged lines skipped: {faults.damaged_lines}")
-    :done(faults) => if faults.has_recount { 1 } else { 0 }
+    :done(faults) => if faults.recounts > 0 { 1 } else { 0 }
     :read_failed(e) => io.report(2, "page-energy: {e}")
     :write_failed(e) => io.report(3, "page-energy: output was lost: {e}")
   }

@@ -15,8 +15,7 @@ pub type Numbering {
 
   // It stays until another boot is judged, so one garbled boot number doesn't lift it.
   refused_boot: Int? = none,
-  unreported: List<Int> = [],
-  pub readonly has_recount: Bool = false,  // in any boot so far
+  recounts: List<Int> = [],  // the boots that were refused, until they're taken
 }
 
 pub fn Numbering.new() -> Numbering { Numbering {} }
@@ -44,8 +43,7 @@ fn Numbering.judge(edit self, boot: Int, has_recounted: Bool) {
   @refused_boot = none
   if has_recounted {
     @refused_boot = boot
-    @unreported.push(boot)
-    @has_recount = true
+    @recounts.push(boot)
   }
 }
 
@@ -56,4 +54,4 @@ pub fn Numbering.note_pair(edit self, number: Int, oldest_waiting: Int) {
 }
 
 // Returns the boots that have been refused since the last call.
-pub fn Numbering.take_recounts(edit self) -> List<Int> { replace(edit @unreported, []) }
+pub fn Numbering.take_recounts(edit self) -> List<Int> { replace(edit @recounts, []) }

@@ -11,7 +11,7 @@ test "a boot is refused if both of its first numbers are no higher than the last
   expect numbering.admit(2, first) == (first == 6)
   _ = numbering.admit(2, second)
   is_sound = first == 6 or second == 6
-  expect numbering.admit(2, 7) == is_sound and numbering.has_recount != is_sound
+  expect numbering.admit(2, 7) == is_sound and numbering.take_recounts().is_empty() == is_sound
 }
 
 test "a garbled boot number neither lifts a refusal nor repeats its warning" {

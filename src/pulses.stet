@@ -28,7 +28,7 @@ pub type Matcher {
   device: Deque<Marker?> = Deque(),  // none stands for a damaged line
   previous: DevicePulse? = none,     // the latest that has come out
   has_bench_ended: Bool = false,
-  pub readonly numbering: Numbering = Numbering(),
+  numbering: Numbering = Numbering(),
   pub readonly unmatched: Int = 0,  // the device's pulses that found no partner
 }
 

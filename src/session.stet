@@ -1,11 +1,17 @@
 // Decides which input's line goes into the join next. Markers go first whenever they're wanted, so
 // a recording gives the same answer however its bytes arrive.
-import ./feed { Feed, Warning }
+import ./feed { Feed, DamagedLine }
 import ./input { BenchLine, Marker }
 import ./join { Join, Settings }
 
 // Why the session can't go on yet.
 pub type Need = markers | any_input | nothing
+
+// A fault in the inputs that the user is told of.
+pub type Warning = damaged_line(DamagedLine) | recount(boot: Int)
+
+// What has been warned of, which decides the exit code.
+pub data Faults { damaged_lines: Int, recounts: Int }
 
 pub unique type Session {
   pub join: Join,
@@ -13,6 +19,7 @@ pub unique type Session {
   pub markers: Feed = Feed("markers"),
   pub readonly markers_used: Int = 0,  // including damaged ones
   pub readonly has_bench_ended: Bool = false,
+  recounts: Int = 0,  // how many have been warned of
 }
 
 pub fn Session.new(settings: Settings) -> Session { Session { join: Join(settings) } }
@@ -63,8 +70,19 @@ fn Session.use_markers(edit self) {
   }
 }
 
-pub fn Session.damaged_lines(self) -> Int { @readings.damaged_lines + @markers.damaged_lines }
-
+// Returns the warnings that have come up since the last call.
 pub fn Session.take_warnings(edit self) -> List<Warning> {
-  @readings.take_warnings() + @markers.take_warnings()
+  lines = @readings.take_warnings() + @markers.take_warnings()
+  var warnings = List<Warning>()
+  for line in take lines { warnings.push(:damaged_line(line)) }
+  for boot in @join.take_recounts() {
+    warnings.push(:recount(boot))
+    @recounts += 1
+  }
+
+  warnings
+}
+
+pub fn Session.faults(self) -> Faults {
+  Faults { damaged_lines: @readings.damaged_lines + @markers.damaged_lines, recounts: @recounts }
 }

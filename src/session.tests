@@ -42,7 +42,7 @@ test "an overlapping reading is named by its line" {
   var session = with_readings("0 10 1\n9 20 1\n20 30 1\n")
   expect session.advance(true) == :nothing and session.join.ledger.measured == 20
   expect session.take_warnings()
-    == [Warning { source: "readings", line_number: 2, damage: :overlap }]
+    == [:damaged_line(DamagedLine { source: "readings", line_number: 2, damage: :overlap })]
 }
 
 // The bench reads 1 uA, and both clocks have a pulse every 1000 us. Each text is what the device

@@ -6,7 +6,7 @@ import ./deadlines { Deadlines }
 import ./feed { Delivery, Feed }
 import ./join { Settings }
 import ./reports { Report }
-import ./session { Need, Session }
+import ./session { Faults, Need, Session, Warning }
 
 const queued_chunks = 4  // A chunk is at most 64 KB.
 const queued_outputs = 4096
@@ -38,9 +38,6 @@ pub data Job {
   settings: Settings,
   is_replay: Bool,  // whether the readings can be paused to let the markers catch up
 }
-
-// What has been warned of.
-pub data Faults { damaged_lines: Int, has_recount: Bool }
 
 pub type Outcome = done(Faults) | read_failed(io.Error) | write_failed(io.Error)
 
@@ -99,7 +96,7 @@ fn join_inputs(job: Job) -> Faults {
   last = Report.final(state.join.finish())
   _ = queue.put(output, last.lines())  // This only fails if printing has, which is reported.
   queue.close(output)
-  Faults { damaged_lines: state.damaged_lines(), has_recount: state.join.has_recount() }
+  state.faults()
 }
 
 // Pauses the readings whenever a marker is wanted, unless the device has let a whole wait go by.
@@ -199,17 +196,18 @@ fn wait_for_input(state: Session, wants_markers: Bool, limit: Duration) {
   )
 }
 
-fn publish(edit state: Session) {
-  for warning in state.take_warnings() {
-    Log.line("page-energy: {warning.source} line {warning.line_number}: {warning.damage.message}")
-  }
-
-  for boot in state.join.take_recounts() {
-    Log.line(
+fn warn(warning: Warning) {
+  match warning {
+    :damaged_line(line) =>
+      Log.line("page-energy: {line.source} line {line.line_number}: {line.damage.message}")
+    :recount(boot) => Log.line(
       "page-energy: boot {boot} started its pulse numbers again, so none of its pulses are paired"
     )
   }
+}
 
+fn publish(edit state: Session) {
+  for warning in state.take_warnings() { warn(warning) }
   for report in state.join.take_reports() {
     if not queue.put(output, report.lines()) { return }
   }
