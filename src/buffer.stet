@@ -5,15 +5,19 @@ import ./units { Charge, Time }
 // The most blocks that a buffer holds. Coarsening needs a few to work with.
 pub type Capacity = Int where it >= 8
 
+type Content =
+  | measured  // Readings cover all of the block.
+  | gapped    // It was merged across missing readings, so its charge can't be placed.
+  | removed   // Its charge has been taken out, and it only holds its place until the next sweep.
+
 // One reading, or several that were merged.
 data Block {
   start: Time,
   end: Time,
   charge: Charge,
-  cut_us: Time = 0,       // how much has been split off before `start`
-  has_gap: Bool = false,  // whether some of its readings are missing
-  is_void: Bool = false,  // whether it only holds the place of a block that was removed
-} where start < end and (not is_void or (has_gap and charge == 0))
+  content: Content = :measured,
+  split_off_us: Time = 0,  // how much of its beginning has already left the buffer
+} where start < end and (content is not :removed or charge == 0)
 
 // What was removed from the buffer for a stretch of time.
 pub data Portion {
@@ -25,7 +29,7 @@ pub data Portion {
 pub type Buffer {
   pub readonly capacity: Capacity,
   blocks: Deque<Block> = Deque(),
-  may_have_voids: Bool = false,
+  needs_sweep: Bool = false,  // whether any block has been removed since the last sweep
   pub readonly charge: Charge = 0,
   pub readonly merged: Int = 0,  // how many readings were merged into an earlier one
 }
@@ -51,7 +55,9 @@ spec fn charge_of(blocks: [Block]) -> Int { blocks.sum(block => block.charge) }
 
 // Whether the microsecond at `time` is held as one that was measured.
 spec fn covers(blocks: [Block], time: Int) -> Bool {
-  any block in blocks { not block.has_gap and block.start <= time < block.end }
+  any block in blocks {
+    block.content is :measured and block.start <= time < block.end
+  }
 }
 
 pub spec fn Buffer.covers(self, time: Int) -> Bool { covers(@blocks.items(), time) }
@@ -77,13 +83,17 @@ pub fn Buffer.add(edit self, reading: Reading) {
     }
   }
 
-  if @blocks.size >= @capacity and replace(edit @may_have_voids, false) {
-    @blocks.retain(block => not block.is_void)
-  }
-
+  if @blocks.size >= @capacity and @needs_sweep { @sweep() }
   if @blocks.size >= @capacity { @coarsen() }
   @blocks.push_back(Block { start: reading.start, end: reading.end, charge: reading.charge() })
   @charge += reading.charge()
+}
+
+// Frees the places of removed blocks. That's a pass over the whole buffer, which is too slow to
+// make before every coarsening.
+fn Buffer.sweep(edit self) {
+  @blocks.retain(block => block.content is not :removed)
+  @needs_sweep = false
 }
 
 // Frees at least a quarter of a full buffer. Merging by length, and not in pairs, keeps the oldest
@@ -161,12 +171,17 @@ proof fn sparse_blocks_span(blocks: [Block], grain: Int, pairs: Int) {
   if pairs > 1 { sparse_blocks_span(blocks, grain, pairs - 1) }
 }
 
+// Where it started before it was split. A refused reading that overlaps only the part that's gone
+// still contradicts the rest.
+fn Block.original_start(self) -> Int { @start - @split_off_us }
+
 fn Block.joined(self, next: Block) -> Block {
+  is_whole = @content is :measured and next.content is :measured and @end == next.start
   Block {
     start: @start,
     end: next.end,
     charge: @charge + next.charge,
-    has_gap: @has_gap or next.has_gap or @end != next.start,
+    content: if is_whole { :measured } else { :gapped },
   }
 }
 
@@ -175,7 +190,8 @@ fn Block.split(self, at: Time) -> (Block, Block) {
   require @start < at < @end
 
   early = @charge.mul_div(at - @start, @end - @start, :floor) else panic("a part fits if all does")
-  late = Block { ..self, start: at, charge: @charge - early, cut_us: @cut_us + (at - @start) }
+  split_off_us = @split_off_us + (at - @start)
+  late = Block { ..self, start: at, charge: @charge - early, split_off_us }
   (Block { ..self, end: at, charge: early }, late)
 }
 
@@ -190,7 +206,7 @@ fn Buffer.pop_before(edit self, time: Time) -> Block? {
     if @covers(other) { (old self).covers(other) }
   }
 
-  claim if result is some(block) and not block.has_gap {
+  claim if result is some(block) and block.content is :measured {
     every other in block.start..block.end { (old self).covers(other) }
   }
 
@@ -248,11 +264,13 @@ pub fn Buffer.remove_stretch(edit self, from: Time, to: Time) -> Portion {
 
     invariant every time in from..covered_to { (old self).covers(time) }
 
-    if block.has_gap {
-      unplaced += block.charge
-    } else {
-      inside += block.charge
-      if block.start == covered_to { covered_to = block.end }
+    match block.content {
+      :measured => {
+        inside += block.charge
+        if block.start == covered_to { covered_to = block.end }
+      }
+      :gapped => unplaced += block.charge
+      :removed => {}
     }
   }
 
@@ -271,24 +289,25 @@ pub fn Buffer.remove_overlapping(edit self, from: Time, to: Time) -> Charge {
     if @covers(time) { (old self).covers(time) and not (from <= time < to) }
   }
 
-  // A clock that steps back hits each block in turn, so closing up behind each would take too long.
+  // A clock that steps back hits each block in turn, and closing up behind each would take too
+  // long. So they're only marked here, and `add` sweeps them out when it needs the room.
   var removed: Charge = 0
   for i in @count_ended_by(from)..@blocks.size {
     invariant every j, now in @blocks.items() {
       was = (old @blocks)[j]
       now.start == was.start
         and now.end == was.end
-        and now.has_gap == (was.has_gap or (j < i and from < was.end))
+        and now.content == if j < i and from < was.end { Content.removed } else { was.content }
     }
 
     block = @blocks[i]
-    if block.start - block.cut_us >= to { break }
+    if block.original_start() >= to { break }
     removed += block.charge
-    @blocks[i] = Block { ..block, charge: 0, has_gap: true, is_void: true }
+    @blocks[i] = Block { ..block, charge: 0, content: :removed }
   }
 
-  while @blocks.last() is some(last) and last.is_void { @blocks.pop_back() }
-  @may_have_voids = true
+  while @blocks.last() is some(last) and last.content is :removed { @blocks.pop_back() }
+  @needs_sweep = true
   @charge -= removed
   removed
 }
