@@ -26,7 +26,6 @@ pub type Join {
   matcher: Matcher,
   timeline: Timeline,
   pub readonly ledger: Ledger,
-  pub readonly reached: Time? = none,  // the end of the newest reading
   newest_reading: Reading? = none,
   missing_us: Int = 0,
 
@@ -37,7 +36,7 @@ pub type Join {
   booked: ProofOnly<List<Marker?>> = proof_only([]),  // the lines that `add_entry` has had
 }
   claim @timeline.events.is_empty()
-  claim @ledger.buffer.lies_within(0, @reached else 0)
+  claim @ledger.buffer.lies_within(0, @reached() else 0)
   claim @newest_reading == @ledger.readings.last()
 
   // The limits that it keeps to are the ones that it was given.
@@ -85,10 +84,15 @@ pub fn Join.new(settings: Settings) -> Join {
   }
 }
 
+// How far the bench's readings have got.
+pub fn Join.reached(self) -> Time? { @newest_reading?.end }
+
 pub fn Join.add_bench_line(edit self, line: BenchLine) {
   // Only a reading that overlaps is refused, and any other adds just its own charge.
-  claim fails == (line is :reading(reading) and old @reached is some(end) and reading.start < end)
-  claim @reached == if succeeds and line is :reading(reading) { reading.end } else { old @reached }
+  claim fails
+    == (line is :reading(reading) and (old self).reached() is some(end) and reading.start < end)
+  claim @reached()
+    == if succeeds and line is :reading(reading) { reading.end } else { (old self).reached() }
   claim @ledger.measured
     == old @ledger.measured
       + if succeeds and line is :reading(reading) {
@@ -132,20 +136,19 @@ pub fn Join.add_bench_line(edit self, line: BenchLine) {
     :pulse(pulse) => {
       @release_pulse()
       @early_pulse = pulse
-      if pulse.at <= (@reached else 0) { @release_pulse() }
+      if pulse.at <= (@reached() else 0) { @release_pulse() }
     }
   }
 }
 
 fn Join.add_reading(edit self, reading: Reading) {
-  previous_end = @reached else reading.start
+  previous_end = @reached() else reading.start
   if reading.start < previous_end {
     if @newest_reading != reading { @ledger.give_up_overlapping(reading) }
     fail Damage.overlap
   }
 
   @missing_us += reading.start - previous_end
-  @reached = reading.end
   @newest_reading = reading
   @ledger.add_reading(reading)
   if @early_pulse is some(pulse) and pulse.at <= reading.end { @release_pulse() }
@@ -159,12 +162,12 @@ fn Join.add_reading(edit self, reading: Reading) {
 
 fn Join.release_pulse(edit self) {
   pulse = @early_pulse.take() else return
-  @matcher.add_bench_pulse(pulse, @reached else 0)
+  @matcher.add_bench_pulse(pulse, @reached() else 0)
   @advance()
 }
 
 pub fn Join.end_bench(edit self) {
-  claim @ledger.measured == old @ledger.measured and @reached == old @reached
+  claim @ledger.measured == old @ledger.measured and @reached() == (old self).reached()
   claim @ledger.readings == old @ledger.readings and @log() == (old self).log()
 
   @release_pulse()
@@ -176,7 +179,7 @@ pub fn Join.wants_markers(self) -> Bool { @matcher.wants_markers() }
 
 // None stands for a line that couldn't be read.
 pub fn Join.add_marker(edit self, marker: Marker?) {
-  claim @ledger.measured == old @ledger.measured and @reached == old @reached
+  claim @ledger.measured == old @ledger.measured and @reached() == (old self).reached()
   claim @ledger.readings == old @ledger.readings
 
   // Each line goes to the books once, in order, unless it's still held up behind a pulse.
@@ -324,7 +327,7 @@ fn apply_events(
 // Gives up on readings because of the worker's own clock. If that leaves none, the bench has gone
 // silent and won't prompt another status, so this reports one.
 pub fn Join.time_out_before(edit self, time: Time) {
-  claim @ledger.measured == old @ledger.measured and @reached == old @reached
+  claim @ledger.measured == old @ledger.measured and @reached() == (old self).reached()
   claim @ledger.readings == old @ledger.readings and @log() == (old self).log()
 
   if @ledger.buffer.is_empty() { return }
@@ -363,5 +366,5 @@ fn Join.status(self) -> Status {
     rejected_windows: @timeline.rejected_windows,
   }
 
-  reports.status_of(@ledger, @reached else 0, health)
+  reports.status_of(@ledger, @reached() else 0, health)
 }

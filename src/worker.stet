@@ -132,7 +132,7 @@ fn follow(edit state: Session, wait: Duration) {
   while not tasks.is_canceled() {
     looked_at = Clock.monotonic()
     need = catch_up(edit state)
-    if state.join.reached is some(reached) { waits.note(reached, looked_at) }
+    if state.join.reached() is some(reached) { waits.note(reached, looked_at) }
     publish(edit state)
     if need is :nothing { return }
     read_ahead(edit state)
