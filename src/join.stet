@@ -314,10 +314,15 @@ fn apply_events(
       }
     }
 
+    if event is not :edge(:end(:turn)) {
+      _ = books.apply(event)
+      continue
+    }
+
+    // These are read first, since ending a run forgets its kind and adds it to that kind's average.
     kind = books.tracker(:turn).tally().kind
     earlier = books.tracker(:turn).tally().averaged.average
     if books.apply(event) is some(run)
-        and event is :edge(:end(:turn))
         and reports.as_costly(run, kind, earlier, costly) is some(turn) {
       news.push(:costly(turn))
     }
