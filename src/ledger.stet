@@ -274,7 +274,7 @@ pub fn Ledger.apply(edit self, event: Event) -> Run? {
     :restart => for done, edit each_tracker in @trackers {
       invariant every i in 0..done { @trackers[i].state is :stopped }
 
-      each_tracker.reset()
+      each_tracker.confirm_off()
     }
   }
 
@@ -353,5 +353,5 @@ pub fn Ledger.finish(edit self) {
   }
 
   @give_up_before(units.end_of_time)
-  for edit each_tracker in @trackers { each_tracker.cut_off() }
+  for edit each_tracker in @trackers { each_tracker.leave_out_open_run() }
 }

@@ -492,9 +492,9 @@ fn expect_exact(pattern: [Tick], lateness: u8) {
   expect status.shares.radio == truth.charge("radio")
   expect status.shares.unknown == truth.charge("unknown")
   expect costly == truth.costly
-  for runs in status.trackers {
-    costs = truth.costs_of(runs.activity)
-    expect runs.average.count == costs.size and runs.average.total == costs.sum()
+  for tracker in status.trackers {
+    costs = truth.costs_of(tracker.activity)
+    expect tracker.average.count == costs.size and tracker.average.total == costs.sum()
   }
 
   log = write_lines(ticks).map(lines => lines.device).join("")
@@ -521,8 +521,8 @@ fn expect_safe_under_pressure(pattern: [Tick], lateness: u8) {
   truth = work_out(ticks.map(tick => Tick { ..tick, pace: 100 }))
   status = run_worker(ticks, Int(lateness) % 50, 30, capacity: 8).status
   expect status.shares.total() == truth.charges.values().sum() and status.waiting == 0
-  for runs in status.trackers {
-    expect runs.average.count <= truth.costs_of(runs.activity).size
+  for tracker in status.trackers {
+    expect tracker.average.count <= truth.costs_of(tracker.activity).size
   }
 }
 
@@ -693,8 +693,8 @@ test "the books balance whatever the two sides write" (noise: List<Noise>) {
     for report in state.join.take_reports() {
       if report is :running(status) {
         expect status.shares.total() + status.waiting == status.measured
-        for runs in status.trackers {
-          expect runs.tallies.sum(one => one.share) == status.shares.paid_by(runs.activity)
+        for tracker in status.trackers {
+          expect tracker.tallies.sum(one => one.share) == status.shares.paid_by(tracker.activity)
         }
       }
     }

@@ -33,7 +33,7 @@ pub type Status {
   pub readonly health: Health,
 }
   claim @measured == sum_of(@shares) + @waiting
-  claim every runs in @trackers { share_of(@shares, runs.activity) == runs.kinds_share() }
+  claim every tracker in @trackers { share_of(@shares, tracker.activity) == tracker.kinds_share() }
 
 pub type Report = costly(CostlyTurn) | running(Status) | final(Status)
 
@@ -103,10 +103,10 @@ fn status_lines(title: Str, status: Status) -> Text {
   Status { at, measured, waiting, trackers, percentiles, health, .. } = status
   Shares { turn, refresh, radio, idle, unknown } = status.shares
   var text = ""
-  for runs in trackers {
-    activity = runs.activity
-    text.add(average_line(at, runs, percentiles.get(Group { activity })))
-    for listed in listed_tallies(runs) {
+  for tracker in trackers {
+    activity = tracker.activity
+    text.add(average_line(at, tracker, percentiles.get(Group { activity })))
+    for listed in listed_tallies(tracker) {
       group = Group { activity, kind: listed.kind }
       text.add(kind_line(at, activity, listed, percentiles.get(group)))
     }
@@ -121,23 +121,23 @@ fn status_lines(title: Str, status: Status) -> Text {
   text
 }
 
-fn average_line(at: Time, runs: Tracker, percentiles: Percentiles?) -> Text {
-  mean = if runs.average.mean() is some(charge) { " mean_pc={charge}" } else { "" }
-  doubt = if runs.is_in_doubt { " in_doubt=1" } else { "" }
-  "average at_us={at} activity={runs.activity.name} count={runs.average.count}"
-    + " left_out={runs.left_out}{mean}{percentile_fields(percentiles)}{doubt}\n"
+fn average_line(at: Time, tracker: Tracker, percentiles: Percentiles?) -> Text {
+  mean = if tracker.average.mean() is some(charge) { " mean_pc={charge}" } else { "" }
+  doubt = if tracker.is_in_doubt { " in_doubt=1" } else { "" }
+  "average at_us={at} activity={tracker.activity.name} count={tracker.average.count}"
+    + " left_out={tracker.left_out}{mean}{percentile_fields(percentiles)}{doubt}\n"
 }
 
 // The tallies that get a line, in the order of their lines.
-fn listed_tallies(runs: Tracker) -> List<Tally> {
-  claim result.is_empty() == runs.tallies.all(one => one.kind == kinds.unnamed or one.is_blank())
+fn listed_tallies(tracker: Tracker) -> List<Tally> {
+  claim result.is_empty() == tracker.tallies.all(one => one.kind == kinds.unnamed or one.is_blank())
   claim if not result.is_empty() {
-    result.sum(one => one.share) == runs.kinds_share()
-      and result.sum(one => one.averaged.average.count) == runs.average.count
-      and result.sum(one => one.left_out) == runs.left_out
+    result.sum(one => one.share) == tracker.kinds_share()
+      and result.sum(one => one.averaged.average.count) == tracker.average.count
+      and result.sum(one => one.left_out) == tracker.left_out
   }
 
-  var listed = runs.tallies.filter(one => not one.is_blank())
+  var listed = tracker.tallies.filter(one => not one.is_blank())
   if listed.all(one => one.kind == kinds.unnamed) { return [] }
   listed.sort_by(one => one.kind)
   listed

@@ -67,8 +67,8 @@ const one_refresh = "1 3100 begin refresh\n1 3300 end refresh"
 test "an activity whose end may have been damaged isn't charged from then on" {
   status = final_status(["1 100 begin radio", "1 1100 end rad", "", one_refresh, "", ""])
   expect status.shares == Shares { radio: 900, idle: 100, unknown: 5000 }
-  expect status.trackers.all(runs => runs.average.count == 0)
-  expect status.trackers.map(runs => runs.left_out) == [0, 1, 1]
+  expect status.trackers.all(tracker => tracker.average.count == 0)
+  expect status.trackers.map(tracker => tracker.left_out) == [0, 1, 1]
 }
 
 test "time isn't idle after what may have been a begin, until each activity is heard of again" {
@@ -82,13 +82,13 @@ test "time isn't idle after what may have been a begin, until each activity is h
     "1 5400 begin turn\n1 5500 end turn",
   ])
   expect status.shares == Shares { turn: 100, idle: 1500, unknown: 4400 }
-  expect status.trackers.map(runs => runs.average.count) == [1, 0, 0]
+  expect status.trackers.map(tracker => tracker.average.count) == [1, 0, 0]
 }
 
 test "if an activity's very first begin is damaged, others pay for that run" {
   status = final_status(["1 100 begin rad", "", "", one_refresh, "1 4100 end radio"])
   expect status.shares == Shares { refresh: 200, idle: 2800, unknown: 2000 }
-  expect status.trackers.map(runs => runs.left_out) == [0, 0, 1]
+  expect status.trackers.map(tracker => tracker.left_out) == [0, 0, 1]
 }
 
 test "page turns are still averaged while the radio is in doubt" {
@@ -343,7 +343,7 @@ test "a clock that's set back for good by over a wait costs one window" (deeds: 
   for place in 1..story.log.size {
     later = story.log[place..].map(marker => Marker { ..marker, at: marker.at - step })
     status = story.play(story.log[..place] + later)
-    expect status.shares.unknown == 1000 and status.trackers.all(runs => not runs.is_in_doubt)
+    expect status.shares.unknown == 1000 and status.trackers.all(tracker => not tracker.is_in_doubt)
   }
 }
 
@@ -368,7 +368,7 @@ test "edges that are garbled far ahead cost their own windows, and take effect i
   }
 
   status = final_status(log.map(lines => lines[..]))
-  expect status.shares == expected and status.trackers.all(runs => not runs.is_in_doubt)
+  expect status.shares == expected and status.trackers.all(tracker => not tracker.is_in_doubt)
 }
 
 test "an edge is garbled only if it's over a whole wait ahead of the next shared pulse" {

@@ -76,7 +76,7 @@ pub fn Tracker.begin(edit self, kind: Kind) {
   claim @tally().kind == if (old self).has_place_for(kind) { kind } else { kinds.other }
   claim @spares_other_kinds(old self) and @keeps_costs(old self)
 
-  @reset()
+  @confirm_off()
   @current = find_or_admit(edit @tallies, kind)
   @state = :running(Run {})
 }
@@ -107,7 +107,7 @@ pub fn Tracker.spoil(edit self) {
   if @is_running() { @state = :spoiled }
 }
 
-// The doubt lasts until the next begin, end, trust or reset.
+// The doubt lasts until the next `begin`, `end`, `trust` or `confirm_off`.
 pub fn Tracker.doubt(edit self) {
   @spoil()
   @is_in_doubt = true
@@ -115,15 +115,17 @@ pub fn Tracker.doubt(edit self) {
 
 pub fn Tracker.trust(edit self) { @is_in_doubt = false }
 
-// For when the activity is known to have stopped, though no end was seen.
-pub fn Tracker.reset(edit self) {
-  @cut_off()
+// For when the activity is known to be off, though no end was seen. That ends any doubt too.
+pub fn Tracker.confirm_off(edit self) {
+  @leave_out_open_run()
   @is_in_doubt = false
 }
 
-// Stops a run whose end will never come.
-pub fn Tracker.cut_off(edit self) {
-  if @is_running() { @leave_out() }
+// For a run whose end will never come, if there is one. Any doubt stays.
+pub fn Tracker.leave_out_open_run(edit self) {
+  if not @is_running() { return }
+  @count_left_out()
+  @clear_run()
 }
 
 // Returns the run, if it went into the average.
@@ -133,24 +135,24 @@ pub fn Tracker.end(edit self) -> Run? {
 
   @is_in_doubt = false
   :running(run) = @state else {
-    @leave_out()
+    @count_left_out()
+    @clear_run()
     return none
   }
 
   cost = run.drawn.cost_of(@activity)
   @average = @average.plus(cost)
   @tallies[@current].averaged.add(cost, run.duration)
-  @stop()
+  @clear_run()
   run
 }
 
-fn Tracker.leave_out(edit self) {
+fn Tracker.count_left_out(edit self) {
   @left_out += 1
   @tallies[@current].left_out += 1
-  @stop()
 }
 
-fn Tracker.stop(edit self) {
+fn Tracker.clear_run(edit self) {
   @state = :stopped
   @current = unnamed_at
 }

@@ -20,8 +20,8 @@ test "a run that's left out counts under its begin's kind, and touches none of i
   match trouble {
     :spoiled => radio.spoil()
     :doubted => radio.doubt()
-    :restarted => radio.reset()
-    :unfinished => radio.cut_off()
+    :restarted => radio.confirm_off()
+    :unfinished => radio.leave_out_open_run()
     :begun_again => radio.begin_named("scan")
   }
 
@@ -36,7 +36,7 @@ test "an end with no begin counts under unnamed, whatever ran last" {
   _ = radio.end()
   _ = radio.end()
   radio.begin_named("scan")
-  radio.reset()
+  radio.confirm_off()
   _ = radio.end()
   expect radio.counts() == "unnamed 0 2, sync 1 0, scan 0 1"
 }
@@ -45,7 +45,7 @@ test "the first 32 kinds are kept apart across restarts, besides unnamed and oth
   var radio = Tracker(:radio)
   for name in ["other", "unnamed"] { radio.begin_named(name) }
   for number in 1..=40 { radio.begin_named("k{number}") }
-  radio.reset()
+  radio.confirm_off()
   (given, counted) =
     each(("k1", "k1"), ("k32", "k32"), ("k33", "other"), ("new", "other"), ("unnamed", "unnamed"))
   radio.begin_named(given)
