@@ -66,6 +66,8 @@ pub fn BenchPulses.time_of(self, number: Int) -> Time? {
   none
 }
 
+pub fn BenchPulses.discard_oldest(edit self) { @waiting.pop_front() }
+
 pub fn BenchPulses.discard_through(edit self, number: Int) {
   claim every pulse: Pulse {
     if @has(pulse) { (old self).has(pulse) }

@@ -110,8 +110,8 @@ pub fn Matcher.next(edit self) -> Entry? {
 
 // Whether the bench may yet see the pulse that holds up the log.
 fn Matcher.must_wait_for(self, number: Int) -> Bool {
-  if @has_bench_ended or @bench.has_passed(number) or @is_contradicted(number) { return false }
-  @bench.time_of(number) is none
+  if @has_bench_ended or @bench.has_passed(number) { return false }
+  @bench.time_of(number) is none and not @is_contradicted(number)
 }
 
 // Numbers rise, so if the device's next is lower, this one may be garbled, and waiting for it could
@@ -139,6 +139,6 @@ fn Matcher.pair(edit self, pulse: DevicePulse) -> Time? {
   bench_time = try @bench.time_of(pulse.number)
   oldest = @bench.waiting[0].number
   @numbering.note_pair(pulse.number, oldest_waiting: oldest)
-  if oldest == pulse.number { @bench.discard_through(oldest) }
+  if oldest == pulse.number { @bench.discard_oldest() }
   bench_time
 }
