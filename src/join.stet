@@ -258,6 +258,7 @@ fn apply_events(
       and are_placed(events, from, to)
       and books.can_go_on_from(from))
   claim if span_of(events) is some((_, to)) { books.can_go_on_from(to) }
+  claim if events.is_empty() { identical(books, old books) }
   claim every first: Int, last: Int {
     if (old books.buffer).lies_within(first, last) { books.buffer.lies_within(first, last) }
   }

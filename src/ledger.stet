@@ -273,6 +273,7 @@ pub fn Ledger.apply(edit self, event: Event) -> Run? {
     }
     :restart => for done, edit each_tracker in @trackers {
       invariant every i in 0..done { @trackers[i].state is :stopped }
+      invariant every i in 0..done { not @trackers[i].is_in_doubt }
 
       each_tracker.confirm_off()
     }
@@ -317,6 +318,20 @@ fn Ledger.assign_stretch(edit self, from: Time, to: Time) {
     @tracker(activity).spares_other_kinds((old self).tracker(activity))
       and @tracker(activity).keeps_costs((old self).tracker(activity))
   }
+
+  // Only an activity that's known to be running pays.
+  claim every activity: Activity {
+    (old self).tracker(activity).belief() == true
+      or share_of(@shares, activity) == share_of(old @shares, activity)
+  }
+
+  // What an activity that's in doubt could have to pay is unknown, and the doubt stays.
+  claim if (old self).doubts(:turn) { @shares.idle == old @shares.idle }
+  claim if (old self).doubts(:refresh) or (old self).doubts(:radio) {
+    @shares == Shares { ..old @shares, unknown: @shares.unknown }
+  }
+
+  claim every activity: Activity { @doubts(activity) == (old self).doubts(activity) }
 
   running = Running {
     turn: @tracker(:turn).belief(),

@@ -75,6 +75,8 @@ pub fn Tracker.tally(self) -> read Tally { @tallies[@current] }
 pub fn Tracker.begin(edit self, kind: Kind) {
   claim @tally().kind == if (old self).has_place_for(kind) { kind } else { kinds.other }
   claim @spares_other_kinds(old self) and @keeps_costs(old self)
+  claim @kinds_share() == (old self).kinds_share()
+  claim @state == :running(Run {})
 
   @confirm_off()
   @current = find_or_admit(edit @tallies, kind)
@@ -123,6 +125,9 @@ pub fn Tracker.confirm_off(edit self) {
 
 // For a run whose end will never come, if there is one. Any doubt stays.
 pub fn Tracker.leave_out_open_run(edit self) {
+  claim @spares_other_kinds(old self) and @keeps_costs(old self)
+  claim @kinds_share() == (old self).kinds_share()
+
   if not @is_running() { return }
   @count_left_out()
   @clear_run()
@@ -132,6 +137,8 @@ pub fn Tracker.leave_out_open_run(edit self) {
 pub fn Tracker.end(edit self) -> Run? {
   claim @spares_other_kinds(old self)
   claim if old @state is not :running(_) { @keeps_costs(old self) }
+  claim @kinds_share() == (old self).kinds_share()
+  claim @state is :stopped
 
   @is_in_doubt = false
   :running(run) = @state else {
