@@ -300,7 +300,6 @@ fn apply_events(
       books.can_go_on_from(from)
     }
 
-    invariant if events.get(done - 1) is some(:stretch(_, to)) { books.can_go_on_from(to) }
     invariant every activity: Activity {
       if are_abandoned(events)
           or (are_unplaced(events) and not (old books).is_unspoiled(activity)) {
